@@ -5,14 +5,29 @@
 // each diagonal reaches with 0 edits, then with 1, and so on, until one reaches the far corner.
 // The table is taken to go on past the ends of the sequences, where nothing matches.
 
-// The row of a diagonal that needs more edits than have been tried.
-const unreached = -1
+import ./measures { Measure }
+
+// The last cell that a diagonal reaches with some number of edits, and the swaps that are open
+// there. An unrestricted swap may have insertions or deletions between its two items. It never
+// pays to have both, so two flags do the job of the usual table of the alphabet.
+type Reach {
+  row: Int,
+  // Whether a[row + 1] equals b[column], or an item of b from which only insertions led here.
+  is_next_a_seen: Bool = false,
+  // Whether b[column + 1] equals a[row], or an item of a from which only deletions led here.
+  is_next_b_seen: Bool = false,
+  // Whether one swap leads two rows further.
+  can_swap: Bool = false,
+}
+
+// Stands for a diagonal that needs more edits than have been tried.
+const unreached = Reach { row: -1 }
 
 // The slots before the first diagonal, which let every diagonal read its neighbors.
 const margin = 2
 
 // Returns the distance if it's at most `max_distance`.
-pub fn search<T: Equal>(a: [T], b: [T], max_distance: Int) -> Size? {
+pub fn search<T: Equal>(measure: Measure, a: [T], b: [T], max_distance: Int) -> Size? {
   // A diagonal is numbered by its column minus its row. This one has the far corner.
   goal = b.size - a.size
   limit = min(max_distance, max(a.size, b.size))
@@ -28,14 +43,41 @@ pub fn search<T: Equal>(a: [T], b: [T], max_distance: Int) -> Size? {
     front.grow_to(margin + last + 1, unreached)
     for slot in reverse first..last + 1 {
       at = margin + slot
-      start = max(front[at], max(front[at - 1], front[at - 2]) + 1)
-      front[at] = slide(a, b, start, edits - slot)
+      front[at] = advance(measure, a, b, edits - slot, front[at], front[at - 1], front[at - 2])
     }
 
-    if goal.abs() <= edits and front[margin + edits - goal] >= a.size { return edits }
+    if goal.abs() <= edits and front[margin + edits - goal].row >= a.size { return edits }
   }
 
   none
+}
+
+// Returns a diagonal's reach with one more edit, from the last round's reaches: its own, and those
+// of the diagonals to its left (for an insertion) and above it (for a deletion).
+inline fn advance<T: Equal>(
+  measure: Measure,
+  a: [T],
+  b: [T],
+  diagonal: Int,
+  left: Reach,
+  own: Reach,
+  above: Reach,
+) -> Reach {
+  start = max(left.row, max(own.row + 1 + Int(own.can_swap), above.row + 1))
+  row = slide(a, b, start, diagonal)
+  if measure is :levenshtein { return Reach { row } }
+
+  column = row + diagonal
+  is_next_a_here = is_match(a, b, row + 1, column)
+  is_next_b_here = is_match(a, b, row, column + 1)
+  if measure is :restricted_damerau {
+    return Reach { row, can_swap: is_next_a_here & is_next_b_here }
+  }
+
+  is_next_a_seen = is_next_a_here | (left.is_next_a_seen & (left.row == row))
+  is_next_b_seen = is_next_b_here | (above.is_next_b_seen & (above.row + 1 == row))
+  can_swap = (is_next_a_seen & is_next_b_here) | (is_next_b_seen & is_next_a_here)
+  Reach { row, is_next_a_seen, is_next_b_seen, can_swap }
 }
 
 // Follows a diagonal for as long as the items match, and returns the row where that ends.

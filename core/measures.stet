@@ -1,0 +1,3 @@
+// The measures that the package offers.
+
+pub type Measure = levenshtein | restricted_damerau | damerau
