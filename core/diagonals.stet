@@ -5,7 +5,7 @@
 // each diagonal reaches with 0 edits, then with 1, and so on, until one reaches the far corner.
 // The table is taken to go on past the ends of the sequences, where nothing matches.
 
-import ./measures { Measure }
+import ./measures { EditMeasure }
 
 // The last cell that a diagonal reaches with some number of edits, and the swaps that are open
 // there. An unrestricted swap may have insertions or deletions between its two items. It never
@@ -27,7 +27,7 @@ const unreached = Reach { row: -1 }
 const margin = 2
 
 // Returns the distance if it's at most `max_distance`.
-pub fn search<T: Equal>(measure: Measure, a: [T], b: [T], max_distance: Int) -> Size? {
+pub fn search<T: Equal>(measure: EditMeasure, a: [T], b: [T], max_distance: Int) -> Size? {
   // A diagonal is numbered by its column minus its row. This one has the far corner.
   goal = b.size - a.size
   limit = min(max_distance, max(a.size, b.size))
@@ -55,7 +55,7 @@ pub fn search<T: Equal>(measure: Measure, a: [T], b: [T], max_distance: Int) -> 
 // Returns a diagonal's reach with one more edit, from the last round's reaches: its own, and those
 // of the diagonals to its left (for an insertion) and above it (for a deletion).
 inline fn advance<T: Equal>(
-  measure: Measure,
+  measure: EditMeasure,
   a: [T],
   b: [T],
   diagonal: Int,

@@ -1,3 +1,11 @@
 // The measures that the package offers.
 
-pub type Measure = levenshtein | restricted_damerau | damerau
+pub table Measure    | is_metric: Bool {
+  levenshtein        | true
+  restricted_damerau | false
+  damerau            | true
+  jaro_winkler       | false
+}
+
+// The measures that count edits.
+pub type EditMeasure = Measure where it is not :jaro_winkler

@@ -1,10 +1,10 @@
-import similarity { Measure, distance, distance_within }
+import similarity { EditMeasure, distance, distance_within }
 import ./plain
-import ./samples { Letter, all_words }
+import ./samples { Letter, all_words, edit_measures }
 
 // Returns the Levenshtein, restricted Damerau and unrestricted Damerau distances.
 fn distances(a: Str, b: Str) -> List<Int> {
-  Measure.all.map(measure => Int(distance(measure, a.bytes, b.bytes)))
+  edit_measures.map(measure => Int(distance(measure, a.bytes, b.bytes)))
 }
 
 expect distances("kitten", "sitting") == [3, 3, 3]
@@ -21,11 +21,11 @@ expect distances("a123b", "ba") == [5, 5, 4]
 test "items need nothing but equality" {
   // A Set can't be ordered or hashed.
   chords = [Set.of([1, 5]), Set.of([2]), Set.of([3, 7])]
-  expect distance(each(Measure.all), chords, [Set.of([5, 1]), Set.of([7, 3])]) == 1
+  expect distance(each(edit_measures), chords, [Set.of([5, 1]), Set.of([7, 3])]) == 1
 }
 
 test "a cut-off includes its own value, and may be any number" {
-  measure = each(Measure.all)
+  measure = each(edit_measures)
   (a, b) = ("kitten".bytes, "sitting".bytes)
   expect distance_within(measure, a, b, each(3, 4, Int.max_value())) == 3
   expect distance_within(measure, a, b, each(2, 0, -1, Int.min_value())) is none
@@ -33,7 +33,7 @@ test "a cut-off includes its own value, and may be any number" {
   expect distance_within(measure, a, a, -1) is none
 }
 
-fn expect_plain_answers<T: Equal>(measure: Measure, a: [T], b: [T]) {
+fn expect_plain_answers<T: Equal>(measure: EditMeasure, a: [T], b: [T]) {
   expected = plain.distance(measure, a, b)
   expect distance(measure, a, b) == expected
   for limit in -1..=max(a.size, b.size) + 1 {
@@ -43,13 +43,13 @@ fn expect_plain_answers<T: Equal>(measure: Measure, a: [T], b: [T]) {
 }
 
 test "all short pairs get the textbook's answer, at every cut-off" {
-  measure = each(Measure.all)
+  measure = each(edit_measures)
   words = all_words("abc", 4)
   for a in words {
     for b in words { expect_plain_answers(measure, a, b) }
   }
 }
 
-test "so do longer pairs" (measure: Measure, a: List<Letter>, b: List<Letter>) {
+test "so do longer pairs" (measure: EditMeasure, a: List<Letter>, b: List<Letter>) {
   expect_plain_answers(measure, a, b)
 }

@@ -1,5 +1,9 @@
 // Inputs that the other tests share.
 
+import similarity { EditMeasure }
+
+pub const edit_measures: List<EditMeasure> = [:levenshtein, :restricted_damerau, :damerau]
+
 // There are few letters, so that generated sequences have much in common.
 pub type Letter = u8 where it < 4
 

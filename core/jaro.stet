@@ -1,0 +1,63 @@
+// Jaro-Winkler similarity, with Winkler's own constants.
+
+// A common prefix earns a bonus for at most this many items.
+const max_prefix = 4
+
+// Returns the score, from 0 to 1.
+pub fn score<T: Equal>(a: [T], b: [T]) -> F64 {
+  if a.is_empty() and b.is_empty() { return 1.0 }
+  prefix = a.first_items(max_prefix).common_prefix(b).size
+  score_of(count_matches(a, b), a.size, b.size, prefix)
+}
+
+// A transposition is two matches that are out of order. An odd one over isn't counted.
+type Counts { matches: Size, transpositions: Size }
+
+// Matches each item of `a` with the first equal item of `b` that's near enough and still free.
+fn count_matches<T: Equal>(a: [T], b: [T]) -> Counts {
+  window = max(max(a.size, b.size) / 2 - 1, 0)
+
+  // free[first..] has the positions of b that can still be matched, in order. Searching only those
+  // keeps long sequences quick when they're alike.
+  var free = List.filled_by(b.size, at => at), first = 0
+  var is_taken = List.filled(b.size, false), matched_in_a = List<Size>()
+  matched_in_a.reserve(min(a.size, b.size))
+  for at, item in a {
+    while first < free.size and free[first] < at - window { first += 1 }
+
+    // No position past the window has been matched yet, so each is still at its own index.
+    end = min(at + window + 1, b.size)
+    if free[first..end].find_where(position => b[position] == item) is some(skipped) {
+      is_taken[free[first + skipped]] = true
+      matched_in_a.push(at)
+      free.copy_items(first, first + 1, skipped)
+      first += 1
+    }
+  }
+
+  var next = 0, out_of_order = 0
+  for at, item in b {
+    if is_taken[at] {
+      out_of_order += Int(a[matched_in_a[next]] != item)
+      next += 1
+    }
+  }
+
+  Counts { matches: matched_in_a.size, transpositions: out_of_order / 2 }
+}
+
+// Works with whole numbers until one last division. Adding up three rounded fractions would put
+// some scores of exactly 0.7 over Winkler's threshold, and some of exactly 0.8 under a cut-off.
+fn score_of(counts: Counts, a_size: Size, b_size: Size, prefix: Int) -> F64 {
+  if counts.matches == 0 { return 0.0 }
+  (matches, a, b) = (F64(counts.matches), F64(a_size), F64(b_size))
+
+  // Jaro's score is 1 - missing / whole.
+  whole = 3.0 * matches * (a * b)
+  unmatched = (a - matches) * b + (b - matches) * a
+  missing = unmatched * matches + F64(counts.transpositions) * (a * b)
+
+  // If that's over 0.7, each item of the prefix makes up a tenth of what's missing.
+  tenths = if 10.0 * missing < 3.0 * whole { F64(10 - prefix) } else { 10.0 }
+  (10.0 * whole - tenths * missing) / (10.0 * whole)
+}

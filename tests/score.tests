@@ -1,0 +1,63 @@
+import similarity { Measure, score }
+import ./plain
+import ./samples { Letter, all_words }
+
+fn jaro_winkler(a: Str, b: Str) -> Text { score(:jaro_winkler, a.bytes, b.bytes).to_fixed(3) }
+
+// These are published values, most of them Winkler's.
+expect jaro_winkler("MARTHA", "MARHTA") == "0.961"
+expect jaro_winkler("DWAYNE", "DUANE") == "0.840"
+expect jaro_winkler("DIXON", "DICKSONX") == "0.813"
+expect jaro_winkler("SHACKLEFORD", "SHACKELFORD") == "0.982"
+expect jaro_winkler("DUNNINGHAM", "CUNNIGHAM") == "0.896"
+expect jaro_winkler("NICHLESON", "NICHULSON") == "0.956"
+expect jaro_winkler("JONES", "JOHNSON") == "0.832"
+expect jaro_winkler("MASSEY", "MASSIE") == "0.933"
+
+// Neighbors are outside the window of so short a pair.
+expect jaro_winkler("ab", "ba") == "0.000"
+
+// Three matches that are out of order count as one transposition.
+expect jaro_winkler("abcxyz", "bcaxyz") == "0.944"
+
+// Jaro's score here is exactly 0.7, which earns no bonus for the prefix.
+expect score(:jaro_winkler, "a".bytes, "abcdefghij".bytes) == 0.7
+
+expect score(:levenshtein, "abcdefghij".bytes, "a".bytes) == 0.1
+expect score(:damerau, "form".bytes, "from".bytes) == 0.75
+
+test "an empty sequence is just like itself, and nothing like any other" {
+  measure = each(Measure.all)
+  expect score(measure, "".bytes, "".bytes) == 1.0
+  expect score(measure, "".bytes, "a".bytes) == 0.0
+}
+
+fn plain_score<T: Equal>(measure: Measure, a: [T], b: [T]) -> F64 {
+  if measure is :jaro_winkler {
+    (top, bottom) = plain.jaro_winkler(a, b)
+    return F64(top) / F64(bottom)
+  }
+
+  longer = max(1, max(a.size, b.size))
+  F64(longer - plain.distance(measure, a, b)) / F64(longer)
+}
+
+fn expect_sound_score<T: Equal>(measure: Measure, a: [T], b: [T]) {
+  found = score(measure, a, b)
+  expect found == plain_score(measure, a, b)
+  expect found == score(measure, b, a)
+  expect 0.0 <= found <= 1.0
+  expect (found == 1.0) == (a == b)
+}
+
+test "all short pairs get the textbook's score" {
+  measure = each(Measure.all)
+  words = all_words("abc", 4)
+  for a in words {
+    for b in words { expect_sound_score(measure, a, b) }
+  }
+}
+
+test "so do longer pairs" (a: List<Letter>, b: List<Letter>) {
+  expect_sound_score(each(Measure.all), a, b)
+}
