@@ -2,6 +2,7 @@
 
 pub module
 
+import ./core/cut_off
 import ./core/diagonals
 import ./core/jaro
 import ./core/measures
@@ -30,11 +31,20 @@ pub fn distance_within<T: Equal>(measure: EditMeasure, a: [T], b: [T], max_dista
 // Returns how alike `a` and `b` are, from 0 to 1, where only equal sequences get 1. For a measure
 // that counts edits, that's 1 - distance / the longer size.
 pub fn score<T: Equal>(measure: Measure, a: [T], b: [T]) -> F64 {
-  if measure is :jaro_winkler { return jaro.score(a, b) }
-  edit_score(distance(measure, a, b), max(a.size, b.size))
+  score_at_least(measure, a, b, 0.0) else panic("no score is negative")
 }
 
-// This divides last, so that 9 edits in 10 score exactly 0.1, which 1.0 - 0.9 isn't.
-fn edit_score(edits: Int, longer_size: Size) -> F64 {
-  if longer_size == 0 { 1.0 } else { F64(longer_size - edits) / F64(longer_size) }
+// Returns the score if it's at least `min_score`, and otherwise none. The higher the cut-off, the
+// sooner a distant pair is given up.
+pub fn score_at_least<T: Equal>(measure: Measure, a: [T], b: [T], min_score: F64) -> F64? {
+  if measure is :jaro_winkler { return jaro.score_at_least(a, b, min_score) }
+  longer = max(a.size, b.size)
+  needed = try cut_off.least_count(longer, min_score, unedited => share(unedited, longer))
+  edits = try distance_within(measure, a, b, longer - needed)
+  share(longer - edits, longer)
+}
+
+// With this one division, 9 edits in 10 score exactly 0.1, which 1.0 - 0.9 isn't.
+fn share(part: Int, whole: Size) -> F64 {
+  if whole == 0 { 1.0 } else { F64(part) / F64(whole) }
 }

@@ -1,20 +1,29 @@
 // Jaro-Winkler similarity, with Winkler's own constants.
 
+import ./cut_off
+
 // A common prefix earns a bonus for at most this many items.
 const max_prefix = 4
 
-// Returns the score, from 0 to 1.
-pub fn score<T: Equal>(a: [T], b: [T]) -> F64 {
-  if a.is_empty() and b.is_empty() { return 1.0 }
+// Returns the score if it's at least `min_score`.
+pub fn score_at_least<T: Equal>(a: [T], b: [T], min_score: F64) -> F64? {
   prefix = a.first_items(max_prefix).common_prefix(b).size
-  score_of(count_matches(a, b), a.size, b.size, prefix)
+
+  // Fewer matches than this would fall short even if they were all in order.
+  needed = try cut_off.least_count(min(a.size, b.size), min_score, matches => {
+    score_of(Counts { matches, transpositions: 0 }, a.size, b.size, prefix)
+  })
+
+  score = score_of(try count_matches(a, b, needed), a.size, b.size, prefix)
+  if score >= min_score { score } else { none }
 }
 
 // A transposition is two matches that are out of order. An odd one over isn't counted.
 type Counts { matches: Size, transpositions: Size }
 
-// Matches each item of `a` with the first equal item of `b` that's near enough and still free.
-fn count_matches<T: Equal>(a: [T], b: [T]) -> Counts {
+// Matches each item of `a` with the first equal item of `b` that's near enough and still free. It
+// gives up once too few items are left to make `needed` matches.
+fn count_matches<T: Equal>(a: [T], b: [T], needed: Size) -> Counts? {
   window = max(max(a.size, b.size) / 2 - 1, 0)
 
   // free[first..] has the positions of b that can still be matched, in order. Searching only those
@@ -24,6 +33,7 @@ fn count_matches<T: Equal>(a: [T], b: [T]) -> Counts {
   matched_in_a.reserve(min(a.size, b.size))
   for at, item in a {
     while first < free.size and free[first] < at - window { first += 1 }
+    if matched_in_a.size + min(a.size - at, free.size - first) < needed { return none }
 
     // No position past the window has been matched yet, so each is still at its own index.
     end = min(at + window + 1, b.size)
@@ -49,6 +59,7 @@ fn count_matches<T: Equal>(a: [T], b: [T]) -> Counts {
 // Works with whole numbers until one last division. Adding up three rounded fractions would put
 // some scores of exactly 0.7 over Winkler's threshold, and some of exactly 0.8 under a cut-off.
 fn score_of(counts: Counts, a_size: Size, b_size: Size, prefix: Int) -> F64 {
+  if a_size == 0 and b_size == 0 { return 1.0 }
   if counts.matches == 0 { return 0.0 }
   (matches, a, b) = (F64(counts.matches), F64(a_size), F64(b_size))
 

@@ -1,4 +1,4 @@
-import similarity { Measure, score }
+import similarity { Measure, score, score_at_least }
 import ./plain
 import ./samples { Letter, all_words }
 
@@ -32,6 +32,13 @@ test "an empty sequence is just like itself, and nothing like any other" {
   expect score(measure, "".bytes, "a".bytes) == 0.0
 }
 
+test "a cut-off may be any float" {
+  measure = each(Measure.all)
+  word = each("", "same").bytes
+  expect score_at_least(measure, word, word, each(1.0, 0.0, -1.0, -F64.infinity())) == 1.0
+  expect score_at_least(measure, word, word, each(1.01, F64.infinity(), 0.0 / 0.0)) is none
+}
+
 fn plain_score<T: Equal>(measure: Measure, a: [T], b: [T]) -> F64 {
   if measure is :jaro_winkler {
     (top, bottom) = plain.jaro_winkler(a, b)
@@ -48,9 +55,17 @@ fn expect_sound_score<T: Equal>(measure: Measure, a: [T], b: [T]) {
   expect found == score(measure, b, a)
   expect 0.0 <= found <= 1.0
   expect (found == 1.0) == (a == b)
+
+  // The floats next to the score are the cut-offs that rounding would get wrong.
+  expect score_at_least(measure, a, b, found) == found
+  expect score_at_least(measure, a, b, F64.from_bits(found.bits() + 1)) is none
+  for min_score in [0.25, 0.5, 0.7, 0.8, 0.9, 1.0] {
+    cut = score_at_least(measure, a, b, min_score)
+    if found >= min_score { expect cut == found } else { expect cut is none }
+  }
 }
 
-test "all short pairs get the textbook's score" {
+test "all short pairs get the textbook's score, with or without a cut-off" {
   measure = each(Measure.all)
   words = all_words("abc", 4)
   for a in words {

@@ -1,0 +1,14 @@
+// Turns a cut-off on a score into one on a count.
+
+// Returns the least count up to `most` whose score is at least `min_score`, given that a higher
+// count never scores less. Solving for the count instead could round the other way than the score
+// does, and so lose a pair that's right on the cut-off.
+pub fn least_count(most: Size, min_score: F64, score_of: fn(Size) -> F64) -> Size? {
+  var low = 0, high = most + 1
+  while low < high {
+    middle = (low + high) / 2
+    if score_of(middle) >= min_score { high = middle } else { low = middle + 1 }
+  }
+
+  if low <= most { low } else { none }
+}
