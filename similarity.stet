@@ -1,7 +1,8 @@
-// Measures how alike two sequences are.
+// Measures how alike two texts are, or two sequences of any items that `==` can compare.
 
 pub module
 
+import unicode
 import ./core/cut_off
 import ./core/diagonals
 import ./core/jaro
@@ -48,3 +49,39 @@ pub fn score_at_least<T: Equal>(measure: Measure, a: [T], b: [T], min_score: F64
 fn share(part: Int, whole: Size) -> F64 {
   if whole == 0 { 1.0 } else { F64(part) / F64(whole) }
 }
+
+// Splits a text into the characters that a person sees (Unicode's extended grapheme clusters),
+// which are what the text functions compare. Nothing is normalized, and case matters.
+pub fn characters(text: Str) -> List<Str> { unicode.graphemes(text).list() }
+
+// Returns the `distance` between two texts' characters.
+pub fn text_distance(measure: EditMeasure, a: Str, b: Str) -> Size {
+  found = text_distance_within(measure, a, b, Int.max_value())
+  found else panic("replacing every character always works")
+}
+
+// Returns the `text_distance` if it's at most `max_distance`, and otherwise none.
+pub fn text_distance_within(measure: EditMeasure, a: Str, b: Str, max_distance: Int) -> Size? {
+  if has_byte_characters(a) and has_byte_characters(b) {
+    return distance_within(measure, a.bytes, b.bytes, max_distance)
+  }
+
+  distance_within(measure, characters(a), characters(b), max_distance)
+}
+
+// Returns the `score` of two texts' characters.
+pub fn text_score(measure: Measure, a: Str, b: Str) -> F64 {
+  text_score_at_least(measure, a, b, 0.0) else panic("no score is negative")
+}
+
+// Returns the `text_score` if it's at least `min_score`, and otherwise none.
+pub fn text_score_at_least(measure: Measure, a: Str, b: Str, min_score: F64) -> F64? {
+  if has_byte_characters(a) and has_byte_characters(b) {
+    return score_at_least(measure, a.bytes, b.bytes, min_score)
+  }
+
+  score_at_least(measure, characters(a), characters(b), min_score)
+}
+
+// Whether each byte is a character, so that the text needn't be split. In ASCII, only CR LF isn't.
+fn has_byte_characters(text: Str) -> Bool { text.bytes.all(byte => byte < 0x80 and byte != '\r') }

@@ -1,0 +1,64 @@
+import similarity { Measure, characters, text_distance, text_score }
+import unicode
+import ./samples { edit_measures }
+
+expect text_distance(:levenshtein, "kitten", "sitting") == 3
+expect text_distance(:damerau, "日本語", "本日語") == 1
+expect text_score(:levenshtein, "café", "cafe") == 0.75
+
+test "what a person sees as one character takes one edit" {
+  family = "👩\u{200d}👩\u{200d}👧"
+  character = each("é", "e\u{301}", "🇳🇿", family, "\r\n")
+  expect characters("a{character}b") == ["a", character, "b"]
+  expect text_distance(each(edit_measures), "a{character}b", each("ab", "axb")) == 1
+}
+
+test "case and the spelling of an accent matter, unless the caller removes them" {
+  (a, b) = ("Café", "cafe\u{301}")
+  expect text_distance(:levenshtein, a, b) == 2
+  expect text_distance(:levenshtein, unicode.nfc(unicode.lower(a)), unicode.nfc(b)) == 0
+}
+
+test "any two ASCII bytes count as the characters that they make" {
+  for first in 0..128 {
+    for second in 0..128 {
+      text = "{Char(u8(first))}{Char(u8(second))}"
+      expect text_distance(:levenshtein, text, "") == unicode.grapheme_count(text)
+    }
+  }
+}
+
+// Some of these join their neighbors.
+table Piece | text: Str {
+  a         | "a"
+  b         | "b"
+  cr        | "\r"
+  lf        | "\n"
+  accent    | "\u{301}"
+  half_flag | "🇳"
+}
+
+fn text_of(pieces: [Piece]) -> Text { pieces.map(piece => piece.text).join("") }
+
+fn expect_measured_by_characters(measure: Measure, a: Str, b: Str) {
+  (in_a, in_b) = (characters(a), characters(b))
+  score = similarity.score(measure, in_a, in_b)
+  expect text_score(measure, a, b) == score
+  expect (score == 1.0) == (a == b)
+  expect similarity.text_score_at_least(measure, a, b, score) == score
+  expect similarity.text_score_at_least(measure, a, b, score + 1e-9) is none
+  if measure is :jaro_winkler { return }
+
+  distance = similarity.distance(measure, in_a, in_b)
+  expect text_distance(measure, a, b) == distance
+  expect similarity.text_distance_within(measure, a, b, distance) == distance
+  expect similarity.text_distance_within(measure, a, b, distance - 1) is none
+}
+
+test "texts are measured as their characters are" (a: List<Piece>, b: List<Piece>) {
+  expect_measured_by_characters(each(Measure.all), text_of(a), text_of(b))
+}
+
+test "so is any other text" (a: Text, b: Text) {
+  expect_measured_by_characters(each(Measure.all), a, b)
+}
