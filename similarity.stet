@@ -7,6 +7,7 @@ import ./core/cut_off
 import ./core/diagonals
 import ./core/jaro
 import ./core/measures
+import ./core/recurrence
 
 // One of `:levenshtein`, `:restricted_damerau`, `:damerau` and `:jaro_winkler`. `measure.is_metric`
 // says whether its `distance` is a metric. It says nothing of scores.
@@ -19,6 +20,8 @@ pub type EditMeasure = measures.EditMeasure
 // Under the Damerau measures it may also swap two neighbors, and under the restricted one, swapped
 // items are edited no further and nothing is put in or taken out between them.
 pub fn distance<T: Equal>(measure: EditMeasure, a: [T], b: [T]) -> Size {
+  claim result == recurrence.distance(measure, a, b)
+
   found = distance_within(measure, a, b, max(a.size, b.size))
   found else panic("replacing every item always works")
 }
@@ -26,6 +29,10 @@ pub fn distance<T: Equal>(measure: EditMeasure, a: [T], b: [T]) -> Size {
 // Returns the distance if it's at most `max_distance`, and otherwise none. The lower the cut-off,
 // the sooner a distant pair is given up.
 pub fn distance_within<T: Equal>(measure: EditMeasure, a: [T], b: [T], max_distance: Int) -> Size? {
+  spec distance = recurrence.distance(measure, a, b)
+
+  claim if distance <= max_distance { result == distance } else { result is none }
+
   diagonals.search(measure, a, b, max_distance)
 }
 

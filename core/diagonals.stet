@@ -5,7 +5,11 @@
 // each diagonal reaches with 0 edits, then with 1, and so on, until one reaches the far corner.
 // The table is taken to go on past the ends of the sequences, where nothing matches.
 
+part reaches
+
+import ../lemmas/cells
 import ./measures { EditMeasure }
+import ./recurrence { cell, last_seen, same }
 
 // The last cell that a diagonal reaches with some number of edits, and the swaps that are open
 // there. An unrestricted swap may have insertions or deletions between its two items. It never
@@ -28,6 +32,14 @@ const margin = 2
 
 // Returns the distance if it's at most `max_distance`.
 pub fn search<T: Equal>(measure: EditMeasure, a: [T], b: [T], max_distance: Int) -> Size? {
+  spec distance = recurrence.distance(measure, a, b)
+
+  claim if distance <= max_distance { result == distance } else { result is none }
+
+  proof cells.size_gap(measure, a, b, a.size, b.size)
+  proof cells.rewrite(measure, a, b, 0, 0, a.size, b.size)
+  proof cells.edge(measure, a, b, 0, 0)
+
   // A diagonal is numbered by its column minus its row. This one has the far corner.
   goal = b.size - a.size
   limit = min(max_distance, max(a.size, b.size))
@@ -36,14 +48,44 @@ pub fn search<T: Equal>(measure: EditMeasure, a: [T], b: [T], max_distance: Int)
   // Each round keeps diagonal d in slot edits - d. So a slot is worked out from itself and the two
   // below it, and one list can be updated in place from the top down.
   var front = List.filled(margin, unreached)
-  for edits in 0..=limit {
+  for edits in 0..limit + 1 {
+    invariant distance >= edits
+    invariant front.size == margin + max(0, min(2 * edits - 2, limit - goal) + Int(edits > 0))
+    invariant front[0] == unreached and front[1] == unreached
+    invariant every at in max(0, 2 * edits - limit - goal)..front.size {
+      is_reach(measure, a, b, edits - 1, edits + 1 - at, front[at])
+    }
+
     // Leave out the diagonals that are too far from the goal to get back to it within the limit.
     first = max(0, 2 * edits - limit - goal)
     last = min(2 * edits, limit - goal)
     front.grow_to(margin + last + 1, unreached)
     for slot in reverse first..last + 1 {
+      invariant front.size == margin + last + 1
+      invariant front[0] == unreached and front[1] == unreached
+      invariant every at in first..margin + slot {
+        is_reach(measure, a, b, edits - 1, edits + 1 - at, front[at])
+      }
+
+      invariant every at in margin + slot..front.size {
+        is_reach(measure, a, b, edits, edits + 2 - at, front[at])
+      }
+
       at = margin + slot
-      front[at] = advance(measure, a, b, edits - slot, front[at], front[at - 1], front[at - 2])
+      front[at] = advance(
+        measure,
+        a,
+        b,
+        proof_only(edits),
+        edits - slot,
+        front[at],
+        front[at - 1],
+        front[at - 2],
+      )
+    }
+
+    proof if goal.abs() <= edits {
+      divides(measure, a, b, edits, front[margin + edits - goal], a.size, b.size)
     }
 
     if goal.abs() <= edits and front[margin + edits - goal].row >= a.size { return edits }
@@ -58,13 +100,25 @@ inline fn advance<T: Equal>(
   measure: EditMeasure,
   a: [T],
   b: [T],
+  edits: ProofOnly<Int>,
   diagonal: Int,
   left: Reach,
   own: Reach,
   above: Reach,
 ) -> Reach {
+  proved require edits <= max(a.size, b.size)
+  proved require are_last_reaches(measure, a, b, edits, diagonal, left, own, above)
+  claim is_reach(measure, a, b, edits, diagonal, result)
+
+  proof start_is_reached(measure, a, b, edits, diagonal, left, own, above)
   start = max(left.row, max(own.row + 1 + Int(own.can_swap), above.row + 1))
   row = slide(a, b, start, diagonal)
+  proof {
+    cells.keep_run(measure, a, b, start, row, diagonal)
+    mismatch_stops(measure, a, b, edits, left, own, above, row, row + diagonal)
+    flags_carry(measure, a, b, edits, left, above, row, row + diagonal)
+  }
+
   if measure is :levenshtein { return Reach { row } }
 
   column = row + diagonal
@@ -82,6 +136,10 @@ inline fn advance<T: Equal>(
 
 // Follows a diagonal for as long as the items match, and returns the row where that ends.
 fn slide<T: Equal>(a: [T], b: [T], start: Int, diagonal: Int) -> Int {
+  claim start <= result <= max(start, a.size)
+  claim every row in start..result { same(a, b, row, row + diagonal) }
+  claim not same(a, b, result, result + diagonal)
+
   var row = start
   while is_match(a, b, row, row + diagonal) { row += 1 }
   row

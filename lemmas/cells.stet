@@ -53,6 +53,24 @@ pub proof fn keep<T: Equal + Exact>(m: EditMeasure, a: [T], b: [T], i: Int, j: I
   unfold cell(m, a, b, i + 1, j + 1) 1
 }
 
+pub proof fn keep_run<T: Equal + Exact>(
+  m: EditMeasure,
+  a: [T],
+  b: [T],
+  start: Int,
+  end: Int,
+  diagonal: Int,
+) {
+  require start <= end, every row in start..end { same(a, b, row, row + diagonal) }
+  decreases end - start
+  claim cell(m, a, b, end, end + diagonal) <= cell(m, a, b, start, start + diagonal)
+
+  if start < end {
+    keep_run(m, a, b, start, end - 1, diagonal)
+    keep(m, a, b, end - 1, end - 1 + diagonal)
+  }
+}
+
 // The recurrence only tries the nearest swap, but no other does better.
 pub proof fn any_swap<T: Equal + Exact>(
   m: EditMeasure,
