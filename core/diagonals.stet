@@ -9,7 +9,7 @@ part reaches
 
 import ../lemmas/cells
 import ./measures { EditMeasure }
-import ./recurrence { cell, last_seen, same }
+import ./recurrence { Grid, cell, last_in_a, last_in_b, same }
 
 // The last cell that a diagonal reaches with some number of edits, and the swaps that are open
 // there. An unrestricted swap may have insertions or deletions between its two items. It never
@@ -32,13 +32,14 @@ const margin = 2
 
 // Returns the distance if it's at most `max_distance`.
 pub fn search<T: Equal>(measure: EditMeasure, a: [T], b: [T], max_distance: Int) -> Size? {
+  spec grid = Grid { measure, a, b }
   spec distance = recurrence.distance(measure, a, b)
 
   claim if distance <= max_distance { result == distance } else { result is none }
 
-  proof cells.size_gap(measure, a, b, a.size, b.size)
-  proof cells.rewrite(measure, a, b, 0, 0, a.size, b.size)
-  proof cells.edge(measure, a, b, 0, 0)
+  proof cells.size_gap(grid, a.size, b.size)
+  proof cells.rewrite(grid, 0, 0, a.size, b.size)
+  proof cells.edge(grid, 0, 0)
 
   // A diagonal is numbered by its column minus its row. This one has the far corner.
   goal = b.size - a.size
@@ -53,7 +54,7 @@ pub fn search<T: Equal>(measure: EditMeasure, a: [T], b: [T], max_distance: Int)
     invariant front.size == margin + max(0, min(2 * edits - 2, limit - goal) + Int(edits > 0))
     invariant front[0] == unreached and front[1] == unreached
     invariant every at in max(0, 2 * edits - limit - goal)..front.size {
-      is_reach(measure, a, b, edits - 1, edits + 1 - at, front[at])
+      is_reach(grid, edits - 1, edits + 1 - at, front[at])
     }
 
     // Leave out the diagonals that are too far from the goal to get back to it within the limit.
@@ -64,11 +65,11 @@ pub fn search<T: Equal>(measure: EditMeasure, a: [T], b: [T], max_distance: Int)
       invariant front.size == margin + last + 1
       invariant front[0] == unreached and front[1] == unreached
       invariant every at in first..margin + slot {
-        is_reach(measure, a, b, edits - 1, edits + 1 - at, front[at])
+        is_reach(grid, edits - 1, edits + 1 - at, front[at])
       }
 
       invariant every at in margin + slot..front.size {
-        is_reach(measure, a, b, edits, edits + 2 - at, front[at])
+        is_reach(grid, edits, edits + 2 - at, front[at])
       }
 
       at = margin + slot
@@ -85,7 +86,7 @@ pub fn search<T: Equal>(measure: EditMeasure, a: [T], b: [T], max_distance: Int)
     }
 
     proof if goal.abs() <= edits {
-      divides(measure, a, b, edits, front[margin + edits - goal], a.size, b.size)
+      divides(grid, edits, front[margin + edits - goal], a.size, b.size)
     }
 
     if goal.abs() <= edits and front[margin + edits - goal].row >= a.size { return edits }
@@ -106,17 +107,19 @@ inline fn advance<T: Equal>(
   own: Reach,
   above: Reach,
 ) -> Reach {
-  proved require edits <= max(a.size, b.size)
-  proved require are_last_reaches(measure, a, b, edits, diagonal, left, own, above)
-  claim is_reach(measure, a, b, edits, diagonal, result)
+  spec grid = Grid { measure, a, b }
 
-  proof start_is_reached(measure, a, b, edits, diagonal, left, own, above)
+  proved require edits <= max(a.size, b.size)
+  proved require are_last_reaches(grid, edits, diagonal, left, own, above)
+  claim is_reach(grid, edits, diagonal, result)
+
+  proof start_is_reached(grid, edits, diagonal, left, own, above)
   start = max(left.row, max(own.row + 1 + Int(own.can_swap), above.row + 1))
   row = slide(a, b, start, diagonal)
   proof {
-    cells.keep_run(measure, a, b, start, row, diagonal)
-    mismatch_stops(measure, a, b, edits, left, own, above, row, row + diagonal)
-    flags_carry(measure, a, b, edits, left, above, row, row + diagonal)
+    cells.keep_run(grid, start, row, diagonal)
+    mismatch_stops(grid, edits, left, own, above, row, row + diagonal)
+    flags_carry(grid, edits, left, above, row, row + diagonal)
   }
 
   if measure is :levenshtein { return Reach { row } }
@@ -137,8 +140,8 @@ inline fn advance<T: Equal>(
 // Follows a diagonal for as long as the items match, and returns the row where that ends.
 fn slide<T: Equal>(a: [T], b: [T], start: Int, diagonal: Int) -> Int {
   claim start <= result <= max(start, a.size)
-  claim every row in start..result { same(a, b, row, row + diagonal) }
-  claim not same(a, b, result, result + diagonal)
+  claim every row in start..result { is_match(a, b, row, row + diagonal) }
+  claim not is_match(a, b, result, result + diagonal)
 
   var row = start
   while is_match(a, b, row, row + diagonal) { row += 1 }

@@ -1,195 +1,155 @@
 // How the cells of the distance table relate to each other.
 
-import ../core/measures { EditMeasure }
-import ../core/recurrence { cell, is_swap, last_seen, same, swap_cost }
+import ../core/recurrence { Grid, cell, is_swap, last_in_a, last_in_b, same, swap_cost }
 
 // The first row and the first column count the other sequence's items.
-pub proof fn edge<T: Equal + Exact>(m: EditMeasure, a: [T], b: [T], i: Int, j: Int) {
+pub proof fn edge<T: Equal + Exact>(grid: Grid<T>, i: Int, j: Int) {
   require i >= 0, j >= 0
-  claim if i == 0 or j == 0 { cell(m, a, b, i, j) == i + j }
+  claim if i == 0 or j == 0 { cell(grid, i, j) == i + j }
 
-  unfold cell(m, a, b, i, j) 1
+  unfold cell(grid, i, j) 1
 }
 
 // Each item by which the sizes differ takes an edit.
-pub proof fn size_gap<T: Equal + Exact>(m: EditMeasure, a: [T], b: [T], i: Int, j: Int) {
+pub proof fn size_gap<T: Equal + Exact>(grid: Grid<T>, i: Int, j: Int) {
   require i >= 0, j >= 0
   decreases i + j
-  claim cell(m, a, b, i, j) >= max(i - j, j - i)
+  claim cell(grid, i, j) >= max(i - j, j - i)
 
-  (k, l) = origin(m, a, b, i, j)
+  (k, l) = origin(grid, i, j)
   if i + j > 0 {
-    last_step(m, a, b, i, j)
-    size_gap(m, a, b, k, l)
+    last_step(grid, i, j)
+    size_gap(grid, k, l)
   }
 }
 
 // Plain edits turn any run of items into any other, for the size of the longer.
-pub proof fn rewrite<T: Equal + Exact>(
-  m: EditMeasure,
-  a: [T],
-  b: [T],
-  k: Int,
-  l: Int,
-  i: Int,
-  j: Int,
-) {
+pub proof fn rewrite<T: Equal + Exact>(grid: Grid<T>, k: Int, l: Int, i: Int, j: Int) {
   require 0 <= k <= i, 0 <= l <= j
   decreases i + j
-  claim cell(m, a, b, i, j) <= cell(m, a, b, k, l) + max(i - k, j - l)
+  claim cell(grid, i, j) <= cell(grid, k, l) + max(i - k, j - l)
 
   if k < i or l < j {
     (row, column) = (max(k, i - 1), max(l, j - 1))
-    rewrite(m, a, b, k, l, row, column)
-    edge(m, a, b, row, column)
-    unfold cell(m, a, b, i, j) 1
+    rewrite(grid, k, l, row, column)
+    edge(grid, row, column)
+    unfold cell(grid, i, j) 1
   }
 }
 
 // Two items that match cost nothing.
-pub proof fn keep<T: Equal + Exact>(m: EditMeasure, a: [T], b: [T], i: Int, j: Int) {
-  claim if same(a, b, i, j) { cell(m, a, b, i + 1, j + 1) <= cell(m, a, b, i, j) }
+pub proof fn keep<T: Equal + Exact>(grid: Grid<T>, i: Int, j: Int) {
+  claim if same(grid, i, j) { cell(grid, i + 1, j + 1) <= cell(grid, i, j) }
 
-  unfold cell(m, a, b, i + 1, j + 1) 1
+  unfold cell(grid, i + 1, j + 1) 1
 }
 
-pub proof fn keep_run<T: Equal + Exact>(
-  m: EditMeasure,
-  a: [T],
-  b: [T],
-  start: Int,
-  end: Int,
-  diagonal: Int,
-) {
-  require start <= end, every row in start..end { same(a, b, row, row + diagonal) }
+pub proof fn keep_run<T: Equal + Exact>(grid: Grid<T>, start: Int, end: Int, diagonal: Int) {
+  require start <= end, every row in start..end { same(grid, row, row + diagonal) }
   decreases end - start
-  claim cell(m, a, b, end, end + diagonal) <= cell(m, a, b, start, start + diagonal)
+  claim cell(grid, end, end + diagonal) <= cell(grid, start, start + diagonal)
 
   if start < end {
-    keep_run(m, a, b, start, end - 1, diagonal)
-    keep(m, a, b, end - 1, end - 1 + diagonal)
+    keep_run(grid, start, end - 1, diagonal)
+    keep(grid, end - 1, end - 1 + diagonal)
   }
 }
 
 // The recurrence only tries the nearest swap, but no other does better.
-pub proof fn any_swap<T: Equal + Exact>(
-  m: EditMeasure,
-  a: [T],
-  b: [T],
-  k: Int,
-  l: Int,
-  i: Int,
-  j: Int,
-) {
-  claim if is_swap(m, a, b, k, l, i, j) {
-    cell(m, a, b, i, j) <= cell(m, a, b, k, l) + swap_cost(k, l, i, j)
+pub proof fn any_swap<T: Equal + Exact>(grid: Grid<T>, k: Int, l: Int, i: Int, j: Int) {
+  claim if is_swap(grid, k, l, i, j) {
+    cell(grid, i, j) <= cell(grid, k, l) + swap_cost(k, l, i, j)
   }
 
-  if is_swap(m, a, b, k, l, i, j) {
-    rewrite(m, a, b, k, l, last_seen(a, i - 1, b, j - 1), last_seen(b, j - 1, a, i - 1))
-    unfold cell(m, a, b, i, j) 1
+  if is_swap(grid, k, l, i, j) {
+    rewrite(grid, k, l, last_in_a(grid, i - 1, j - 1), last_in_b(grid, i - 1, j - 1))
+    unfold cell(grid, i, j) 1
   }
 }
 
 // Whether one deletion, insertion, pairing or swap leads from cell (k, l) to cell (i, j).
-pub spec fn is_step<T: Equal + Exact>(
-  m: EditMeasure,
-  a: [T],
-  b: [T],
-  k: Int,
-  l: Int,
-  i: Int,
-  j: Int,
-) -> Bool {
+pub spec fn is_step<T: Equal + Exact>(grid: Grid<T>, k: Int, l: Int, i: Int, j: Int) -> Bool {
   0 <= k <= i
     and 0 <= l <= j
     and k + l < i + j
-    and ((i <= k + 1 and j <= l + 1) or is_swap(m, a, b, k, l, i, j))
+    and ((i <= k + 1 and j <= l + 1) or is_swap(grid, k, l, i, j))
 }
 
-pub spec fn step_cost<T: Equal + Exact>(a: [T], b: [T], k: Int, l: Int, i: Int, j: Int) -> Int {
+pub spec fn step_cost<T: Equal + Exact>(grid: Grid<T>, k: Int, l: Int, i: Int, j: Int) -> Int {
   if i > k + 1 { return swap_cost(k, l, i, j) }
-  if i == k + 1 and j == l + 1 and same(a, b, k, l) { 0 } else { 1 }
+  if i == k + 1 and j == l + 1 and same(grid, k, l) { 0 } else { 1 }
 }
 
 // No step leads to a cell for less than the cell says.
-pub proof fn step<T: Equal + Exact>(
-  m: EditMeasure,
-  a: [T],
-  b: [T],
-  k: Int,
-  l: Int,
-  i: Int,
-  j: Int,
-) {
-  claim if is_step(m, a, b, k, l, i, j) {
-    cell(m, a, b, i, j) <= cell(m, a, b, k, l) + step_cost(a, b, k, l, i, j)
+pub proof fn step<T: Equal + Exact>(grid: Grid<T>, k: Int, l: Int, i: Int, j: Int) {
+  claim if is_step(grid, k, l, i, j) {
+    cell(grid, i, j) <= cell(grid, k, l) + step_cost(grid, k, l, i, j)
   }
 
-  if is_step(m, a, b, k, l, i, j) {
-    rewrite(m, a, b, k, l, i, j)
-    keep(m, a, b, k, l)
-    any_swap(m, a, b, k, l, i, j)
+  if is_step(grid, k, l, i, j) {
+    rewrite(grid, k, l, i, j)
+    keep(grid, k, l)
+    any_swap(grid, k, l, i, j)
   }
 }
 
 // The cell that a cell gets its value from.
-pub spec fn origin<T: Equal + Exact>(m: EditMeasure, a: [T], b: [T], i: Int, j: Int) -> (Int, Int) {
+pub spec fn origin<T: Equal + Exact>(grid: Grid<T>, i: Int, j: Int) -> (Int, Int) {
   opaque
 
   if i <= 0 or j <= 0 { return (max(i - 1, 0), max(j - 1, 0)) }
-  value = cell(m, a, b, i, j)
-  if value == cell(m, a, b, i - 1, j) + 1 { return (i - 1, j) }
-  if value == cell(m, a, b, i, j - 1) + 1 { return (i, j - 1) }
-  if value == cell(m, a, b, i - 1, j - 1) + step_cost(a, b, i - 1, j - 1, i, j) {
+  value = cell(grid, i, j)
+  if value == cell(grid, i - 1, j) + 1 { return (i - 1, j) }
+  if value == cell(grid, i, j - 1) + 1 { return (i, j - 1) }
+  if value == cell(grid, i - 1, j - 1) + step_cost(grid, i - 1, j - 1, i, j) {
     return (i - 1, j - 1)
   }
 
-  (last_seen(a, i - 1, b, j - 1), last_seen(b, j - 1, a, i - 1))
+  (last_in_a(grid, i - 1, j - 1), last_in_b(grid, i - 1, j - 1))
 }
 
 // Every cell but the first is one step from its origin. The other proofs use this and `step`, so
 // that they needn't open the recurrence.
-pub proof fn last_step<T: Equal + Exact>(m: EditMeasure, a: [T], b: [T], i: Int, j: Int) {
-  spec k = origin(m, a, b, i, j).0
-  spec l = origin(m, a, b, i, j).1
+pub proof fn last_step<T: Equal + Exact>(grid: Grid<T>, i: Int, j: Int) {
+  spec k = origin(grid, i, j).0
+  spec l = origin(grid, i, j).1
 
   require i >= 0, j >= 0, i + j > 0
 
-  claim is_step(m, a, b, k, l, i, j)
-  claim cell(m, a, b, i, j) == cell(m, a, b, k, l) + step_cost(a, b, k, l, i, j)
+  claim is_step(grid, k, l, i, j)
+  claim cell(grid, i, j) == cell(grid, k, l) + step_cost(grid, k, l, i, j)
 
-  unfold origin(m, a, b, i, j)
-  unfold cell(m, a, b, i, j) 1
-  edge(m, a, b, max(i - 1, 0), max(j - 1, 0))
+  unfold origin(grid, i, j)
+  unfold cell(grid, i, j) 1
+  edge(grid, max(i - 1, 0), max(j - 1, 0))
 }
 
 // Values never fall along a diagonal.
-pub proof fn never_falls<T: Equal + Exact>(m: EditMeasure, a: [T], b: [T], i: Int, j: Int, n: Int) {
+pub proof fn never_falls<T: Equal + Exact>(grid: Grid<T>, i: Int, j: Int, n: Int) {
   require i >= 0, j >= 0, n >= 0
   decreases n
-  claim cell(m, a, b, i, j) <= cell(m, a, b, i + n, j + n)
+  claim cell(grid, i, j) <= cell(grid, i + n, j + n)
 
   if n > 0 {
-    never_falls(m, a, b, i, j, n - 1)
-    next_is_no_less(m, a, b, i + n - 1, j + n - 1)
+    never_falls(grid, i, j, n - 1)
+    next_is_no_less(grid, i + n - 1, j + n - 1)
   }
 }
 
-proof fn next_is_no_less<T: Equal + Exact>(m: EditMeasure, a: [T], b: [T], i: Int, j: Int) {
+proof fn next_is_no_less<T: Equal + Exact>(grid: Grid<T>, i: Int, j: Int) {
   require i >= 0, j >= 0
   decreases i + j
-  claim cell(m, a, b, i, j) <= cell(m, a, b, i + 1, j + 1)
+  claim cell(grid, i, j) <= cell(grid, i + 1, j + 1)
 
-  last_step(m, a, b, i + 1, j + 1)
-  (k, l) = origin(m, a, b, i + 1, j + 1)
+  last_step(grid, i + 1, j + 1)
+  (k, l) = origin(grid, i + 1, j + 1)
   if k <= i and l <= j {
-    rewrite(m, a, b, k, l, i, j)
+    rewrite(grid, k, l, i, j)
   } else if k == 0 or l == 0 {
-    edge(m, a, b, k, l)
-    edge(m, a, b, i, j)
+    edge(grid, k, l)
+    edge(grid, i, j)
   } else {
-    next_is_no_less(m, a, b, k - 1, l - 1)
-    rewrite(m, a, b, k - 1, l - 1, i, j)
+    next_is_no_less(grid, k - 1, l - 1)
+    rewrite(grid, k - 1, l - 1, i, j)
   }
 }
