@@ -21,6 +21,8 @@ pub type EditMeasure = measures.EditMeasure
 // items are edited no further and nothing is put in or taken out between them.
 pub fn distance<T: Equal>(measure: EditMeasure, a: [T], b: [T]) -> Size {
   claim result == recurrence.distance(measure, a, b)
+  claim never panics
+  claim terminates
 
   found = distance_within(measure, a, b, max(a.size, b.size))
   found else panic("replacing every item always works")
@@ -32,6 +34,8 @@ pub fn distance_within<T: Equal>(measure: EditMeasure, a: [T], b: [T], max_dista
   spec distance = recurrence.distance(measure, a, b)
 
   claim if distance <= max_distance { result == distance } else { result is none }
+  claim never panics
+  claim terminates
 
   diagonals.search(measure, a, b, max_distance)
 }
