@@ -1,8 +1,11 @@
 // The package's laws, stated of the functions that its users call. This file is only here for its
 // proofs, and can't be imported.
 
+import ./core/edits { Edit, after_edits }
+import ./core/recurrence
 import ./lemmas/basics
-import ./similarity { EditMeasure, distance, distance_within }
+import ./lemmas/scripts
+import ./similarity { EditMeasure, Measure, distance, distance_within }
 
 pub proof fn cut_off_changes_nothing<T: Equal>(measure: EditMeasure, a: [T], b: [T], limit: Int) {
   claim if distance(measure, a, b) <= limit {
@@ -22,4 +25,34 @@ pub proof fn is_zero_only_if_equal<T: Equal>(measure: EditMeasure, a: [T], b: [T
   claim (distance(measure, a, b) == 0) == (a == b)
 
   basics.zero_if_equal(measure, a, b)
+}
+
+// This goes by the label, so a measure can't be called a metric without the proof.
+pub proof fn metrics_obey_the_triangle_inequality<T: Equal>(
+  measure: Measure,
+  a: [T],
+  b: [T],
+  c: [T],
+) {
+  require measure.is_metric
+  claim measure is not :jaro_winkler
+  claim distance(measure, a, c) <= distance(measure, a, b) + distance(measure, b, c)
+
+  scripts.moves_at_most(measure, a, b, scripts.shortest(measure, b, c))
+}
+
+pub proof fn that_many_edits_are_enough<T: Equal>(measure: EditMeasure, a: [T], b: [T]) {
+  spec edits = scripts.shortest(measure, a, b)
+
+  claim edits.size == distance(measure, a, b) and after_edits(measure, a, edits) == b
+}
+
+// The edits may make a list too large for code, so this speaks of the recurrence, which `distance`
+// claims to equal.
+pub proof fn fewer_edits_are_not<T: Equal + Exact>(measure: EditMeasure, a: [T], edits: [Edit<T>]) {
+  require measure is :levenshtein | :damerau
+  claim edits.size >= recurrence.distance(measure, a, after_edits(measure, a, edits))
+
+  basics.zero_if_equal(measure, a, a)
+  scripts.moves_at_most(measure, a, a, edits)
 }
