@@ -2,6 +2,8 @@
 
 pub module
 
+must only panic explicitly
+
 import unicode
 import ./core/cut_off
 import ./core/diagonals
@@ -49,6 +51,9 @@ pub fn score<T: Equal>(measure: Measure, a: [T], b: [T]) -> F64 {
 // Returns the score if it's at least `min_score`, and otherwise none. The higher the cut-off, the
 // sooner a distant pair is given up.
 pub fn score_at_least<T: Equal>(measure: Measure, a: [T], b: [T], min_score: F64) -> F64? {
+  claim never panics
+  claim terminates
+
   if measure is :jaro_winkler { return jaro.score_at_least(a, b, min_score) }
   longer = max(a.size, b.size)
   needed = try cut_off.least_count(longer, min_score, unedited => share(unedited, longer))

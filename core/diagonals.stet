@@ -139,6 +139,7 @@ inline fn advance<T: Equal>(
 
 // Follows a diagonal for as long as the items match, and returns the row where that ends.
 fn slide<T: Equal>(a: [T], b: [T], start: Int, diagonal: Int) -> Int {
+  proved require -a.size - b.size <= diagonal <= a.size + b.size, 0 <= start <= 2 * a.size + b.size
   claim start <= result <= max(start, a.size)
   claim every row in start..result { is_match(a, b, row, row + diagonal) }
   claim not is_match(a, b, result, result + diagonal)

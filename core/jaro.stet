@@ -32,6 +32,14 @@ fn count_matches<T: Equal>(a: [T], b: [T], needed: Size) -> Counts? {
   var is_taken = List.filled(b.size, false), matched_in_a = List<Size>()
   matched_in_a.reserve(min(a.size, b.size))
   for at, item in a {
+    invariant matched_in_a.size == is_taken.count(taken => taken)
+    invariant free.size == b.size and 0 <= first <= min(at + window, b.size)
+    invariant every i in first..free.size { 0 <= free[i] <= i and not is_taken[free[i]] }
+    invariant every i in at + window..free.size { free[i] == i }
+    invariant every j in first..free.size {
+      every i in first..j { free[i] < free[j] }
+    }
+
     while first < free.size and free[first] < at - window { first += 1 }
     if matched_in_a.size + min(a.size - at, free.size - first) < needed { return none }
 
@@ -47,6 +55,8 @@ fn count_matches<T: Equal>(a: [T], b: [T], needed: Size) -> Counts? {
 
   var next = 0, out_of_order = 0
   for at, item in b {
+    invariant next == is_taken[..at].count(taken => taken)
+
     if is_taken[at] {
       out_of_order += Int(a[matched_in_a[next]] != item)
       next += 1
@@ -58,7 +68,7 @@ fn count_matches<T: Equal>(a: [T], b: [T], needed: Size) -> Counts? {
 
 // Works with whole numbers until one last division. Adding up three rounded fractions would put
 // some scores of exactly 0.7 over Winkler's threshold, and some of exactly 0.8 under a cut-off.
-fn score_of(counts: Counts, a_size: Size, b_size: Size, prefix: Int) -> F64 {
+fn score_of(counts: Counts, a_size: Size, b_size: Size, prefix: Size) -> F64 {
   if a_size == 0 and b_size == 0 { return 1.0 }
   if counts.matches == 0 { return 0.0 }
   (matches, a, b) = (F64(counts.matches), F64(a_size), F64(b_size))
