@@ -45,12 +45,23 @@ pub fn distance_within<T: Equal>(measure: EditMeasure, a: [T], b: [T], max_dista
 // Returns how alike `a` and `b` are, from 0 to 1, where only equal sequences get 1. For a measure
 // that counts edits, that's 1 - distance / the longer size.
 pub fn score<T: Equal>(measure: Measure, a: [T], b: [T]) -> F64 {
+  claim if measure is not :jaro_winkler { result == edit_score(measure, a, b) }
+
   score_at_least(measure, a, b, 0.0) else panic("no score is negative")
 }
 
 // Returns the score if it's at least `min_score`, and otherwise none. The higher the cut-off, the
 // sooner a distant pair is given up.
 pub fn score_at_least<T: Equal>(measure: Measure, a: [T], b: [T], min_score: F64) -> F64? {
+  claim if result is some(found) { found >= min_score }
+  claim if measure is not :jaro_winkler {
+    if edit_score(measure, a, b) >= min_score {
+      result == edit_score(measure, a, b)
+    } else {
+      result is none
+    }
+  }
+
   claim never panics
   claim terminates
 
@@ -59,6 +70,16 @@ pub fn score_at_least<T: Equal>(measure: Measure, a: [T], b: [T], min_score: F64
   needed = try cut_off.least_count(longer, min_score, unedited => share(unedited, longer))
   edits = try distance_within(measure, a, b, longer - needed)
   share(longer - edits, longer)
+}
+
+// The score of a measure that counts edits, for the claims above.
+spec fn edit_score<T: Equal + Exact>(measure: EditMeasure, a: [T], b: [T]) -> F64 {
+  longer = max(a.size, b.size)
+  if longer == 0 {
+    1.0
+  } else {
+    F64(longer - recurrence.distance(measure, a, b)) / F64(longer)
+  }
 }
 
 // With this one division, 9 edits in 10 score exactly 0.1, which 1.0 - 0.9 isn't.

@@ -16,6 +16,7 @@ pub spec fn cell<T: Equal + Exact>(grid: Grid<T>, i: Int, j: Int) -> Int {
   opaque
 
   decreases max(i, 0) + max(j, 0)
+  claim 0 <= result <= max(0, max(i, j))
 
   if i <= 0 or j <= 0 { return max(i, 0) + max(j, 0) }
   deleted = cell(grid, i - 1, j) + 1
