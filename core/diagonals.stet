@@ -38,8 +38,6 @@ pub fn search<T: Equal>(measure: EditMeasure, a: [T], b: [T], max_distance: Int)
   claim if distance <= max_distance { result == distance } else { result is none }
 
   proof cells.size_gap(grid, a.size, b.size)
-  proof cells.rewrite(grid, 0, 0, a.size, b.size)
-  proof cells.edge(grid, 0, 0)
 
   // A diagonal is numbered by its column minus its row. This one has the far corner.
   goal = b.size - a.size
@@ -50,6 +48,7 @@ pub fn search<T: Equal>(measure: EditMeasure, a: [T], b: [T], max_distance: Int)
   // below it, and one list can be updated in place from the top down.
   var front = List.filled(margin, unreached)
   for edits in 0..limit + 1 {
+    // No earlier round reached the corner.
     invariant distance >= edits
     invariant front.size == margin + max(0, min(2 * edits - 2, limit - goal) + Int(edits > 0))
     invariant front[0] == unreached and front[1] == unreached
@@ -62,7 +61,6 @@ pub fn search<T: Equal>(measure: EditMeasure, a: [T], b: [T], max_distance: Int)
     last = min(2 * edits, limit - goal)
     front.grow_to(margin + last + 1, unreached)
     for slot in reverse first..last + 1 {
-      invariant front.size == margin + last + 1
       invariant front[0] == unreached and front[1] == unreached
       invariant every at in first..margin + slot {
         is_reach(grid, edits - 1, edits + 1 - at, front[at])
@@ -113,7 +111,6 @@ inline fn advance<T: Equal>(
   proved require are_last_reaches(grid, edits, diagonal, left, own, above)
   claim is_reach(grid, edits, diagonal, result)
 
-  proof start_is_reached(grid, edits, diagonal, left, own, above)
   start = max(left.row, max(own.row + 1 + Int(own.can_swap), above.row + 1))
   row = slide(a, b, start, diagonal)
   proof {

@@ -44,15 +44,7 @@ proof fn divides<T: Equal + Exact>(grid: Grid<T>, edits: Int, reach: Reach, i: I
   require is_reach(grid, edits, j - i, reach)
   claim if i >= 0 and j >= 0 { (cell(grid, i, j) <= edits) == (i <= reach.row) }
 
-  unfold is_reach(grid, edits, j - i, reach)
-  if i >= 0 and j >= 0 {
-    cells.size_gap(grid, i, j)
-    if i <= reach.row {
-      cells.never_falls(grid, i, j, reach.row - i)
-    } else if -edits <= j - i <= edits {
-      cells.never_falls(grid, reach.row + 1, reach.row + 1 + j - i, i - reach.row - 1)
-    }
-  }
+  if 0 <= i <= reach.row and j >= 0 { cells.never_falls(grid, i, j, reach.row - i) }
 }
 
 // Whether these are the last round's reaches of a diagonal and its neighbors.
@@ -72,36 +64,6 @@ spec fn are_last_reaches<T: Equal + Exact>(
 
 spec fn start_of(left: Reach, own: Reach, above: Reach) -> Int {
   max(left.row, max(own.row + if own.can_swap { 2 } else { 1 }, above.row + 1))
-}
-
-// One more edit gets to the row where the slide starts.
-proof fn start_is_reached<T: Equal + Exact>(
-  grid: Grid<T>,
-  edits: Int,
-  diagonal: Int,
-  left: Reach,
-  own: Reach,
-  above: Reach,
-) {
-  spec start = start_of(left, own, above)
-
-  require are_last_reaches(grid, edits, diagonal, left, own, above)
-
-  claim 0 <= start <= grid.a.size + edits and 0 <= start + diagonal
-  claim cell(grid, start, start + diagonal) <= edits
-  claim left.row >= -1 and own.row >= -1 and above.row >= -1
-
-  unfold is_reach(grid, edits - 1, diagonal - 1, left)
-  unfold is_reach(grid, edits - 1, diagonal, own)
-  unfold is_reach(grid, edits - 1, diagonal + 1, above)
-  (i, j) = (start, start + diagonal)
-  cells.edge(grid, i, j)
-  cells.step(grid, i, j - 1, i, j)
-  cells.step(grid, i - 1, j, i, j)
-  cells.step(grid, i - 1, j - 1, i, j)
-  cells.any_swap(grid, i - 2, j - 2, i, j)
-  cells.any_swap(grid, i - 2, last_in_b(grid, i - 1, j - 1), i, j)
-  cells.any_swap(grid, last_in_a(grid, i - 1, j - 1), j - 2, i, j)
 }
 
 // No step leads past a mismatch at or after that row.
@@ -128,9 +90,6 @@ proof fn mismatch_stops<T: Equal + Exact>(
     cells.rewrite(grid, k, l, i, j)
     cells.rewrite(grid, k, l, i - 1, j - 1)
     divides(grid, edits - 1, own, i - 1, j - 1)
-    unfold is_reach(grid, edits - 1, j - i, own)
-    cells.rewrite(grid, k, l, k, last_in_b(grid, i, j))
-    cells.rewrite(grid, k, l, last_in_a(grid, i, j), l)
   }
 }
 
@@ -155,8 +114,6 @@ proof fn flags_carry<T: Equal + Exact>(
       == (same(grid, i, j + 1) or (above.is_next_b_seen and above.row + 1 == i))
   }
 
-  unfold is_reach(grid, edits - 1, j - i - 1, left)
-  unfold is_reach(grid, edits - 1, j - i + 1, above)
   divides(grid, edits - 1, left, i, j - 1)
   divides(grid, edits - 1, above, i - 1, j)
   (k, l) = (last_in_a(grid, i, j + 1), last_in_b(grid, i + 1, j))

@@ -18,12 +18,11 @@ proof fn mirror<T: Equal + Exact>(grid: Grid<T>, mirrored: Grid<T>, i: Int, j: I
   decreases i + j
   claim cell(mirrored, j, i) <= cell(grid, i, j)
 
-  cells.edge(grid, i, j)
-  cells.edge(mirrored, j, i)
   if i + j > 0 {
-    cells.last_step(grid, i, j)
     (k, l) = cells.origin(grid, i, j)
     mirror(grid, mirrored, k, l)
+
+    // This is the last step's mirror image.
     cells.step(mirrored, l, k, j, i)
   }
 }
@@ -34,7 +33,6 @@ pub proof fn zero_if_equal<T: Equal + Exact>(measure: EditMeasure, a: [T], b: [T
   grid = Grid { measure, a, b }
   cells.size_gap(grid, a.size, b.size)
   if a == b {
-    cells.edge(grid, 0, 0)
     cells.keep_run(grid, 0, a.size, 0)
   } else if cell(grid, a.size, b.size) == 0 {
     only_matches_are_free(grid, a.size)
@@ -46,10 +44,5 @@ proof fn only_matches_are_free<T: Equal + Exact>(grid: Grid<T>, size: Int) {
   decreases size
   claim every at in 0..size { same(grid, at, at) }
 
-  if size > 0 {
-    cells.last_step(grid, size, size)
-    (k, l) = cells.origin(grid, size, size)
-    cells.size_gap(grid, k, l)
-    only_matches_are_free(grid, size - 1)
-  }
+  if size > 0 { only_matches_are_free(grid, size - 1) }
 }

@@ -6,8 +6,6 @@ import ../core/recurrence { Grid, cell, is_swap, last_in_a, last_in_b, same, swa
 pub proof fn edge<T: Equal + Exact>(grid: Grid<T>, i: Int, j: Int) {
   require i >= 0, j >= 0
   claim if i == 0 or j == 0 { cell(grid, i, j) == i + j }
-
-  unfold cell(grid, i, j) 1
 }
 
 // Each item by which the sizes differ takes an edit.
@@ -17,10 +15,7 @@ pub proof fn size_gap<T: Equal + Exact>(grid: Grid<T>, i: Int, j: Int) {
   claim cell(grid, i, j) >= max(i - j, j - i)
 
   (k, l) = origin(grid, i, j)
-  if i + j > 0 {
-    last_step(grid, i, j)
-    size_gap(grid, k, l)
-  }
+  if i + j > 0 { size_gap(grid, k, l) }
 }
 
 // Plain edits turn any run of items into any other, for the size of the longer.
@@ -32,16 +27,12 @@ pub proof fn rewrite<T: Equal + Exact>(grid: Grid<T>, k: Int, l: Int, i: Int, j:
   if k < i or l < j {
     (row, column) = (max(k, i - 1), max(l, j - 1))
     rewrite(grid, k, l, row, column)
-    edge(grid, row, column)
-    unfold cell(grid, i, j) 1
   }
 }
 
 // Two items that match cost nothing.
 pub proof fn keep<T: Equal + Exact>(grid: Grid<T>, i: Int, j: Int) {
   claim if same(grid, i, j) { cell(grid, i + 1, j + 1) <= cell(grid, i, j) }
-
-  unfold cell(grid, i + 1, j + 1) 1
 }
 
 pub proof fn keep_run<T: Equal + Exact>(grid: Grid<T>, start: Int, end: Int, diagonal: Int) {
@@ -49,10 +40,7 @@ pub proof fn keep_run<T: Equal + Exact>(grid: Grid<T>, start: Int, end: Int, dia
   decreases end - start
   claim cell(grid, end, end + diagonal) <= cell(grid, start, start + diagonal)
 
-  if start < end {
-    keep_run(grid, start, end - 1, diagonal)
-    keep(grid, end - 1, end - 1 + diagonal)
-  }
+  if start < end { keep_run(grid, start, end - 1, diagonal) }
 }
 
 // The recurrence only tries the nearest swap, but no other does better.
@@ -63,7 +51,6 @@ pub proof fn any_swap<T: Equal + Exact>(grid: Grid<T>, k: Int, l: Int, i: Int, j
 
   if is_swap(grid, k, l, i, j) {
     rewrite(grid, k, l, last_in_a(grid, i - 1, j - 1), last_in_b(grid, i - 1, j - 1))
-    unfold cell(grid, i, j) 1
   }
 }
 
@@ -86,11 +73,7 @@ pub proof fn step<T: Equal + Exact>(grid: Grid<T>, k: Int, l: Int, i: Int, j: In
     cell(grid, i, j) <= cell(grid, k, l) + step_cost(grid, k, l, i, j)
   }
 
-  if is_step(grid, k, l, i, j) {
-    rewrite(grid, k, l, i, j)
-    keep(grid, k, l)
-    any_swap(grid, k, l, i, j)
-  }
+  if is_step(grid, k, l, i, j) { any_swap(grid, k, l, i, j) }
 }
 
 // The cell that a cell gets its value from.
@@ -108,8 +91,7 @@ pub spec fn origin<T: Equal + Exact>(grid: Grid<T>, i: Int, j: Int) -> (Int, Int
   (last_in_a(grid, i - 1, j - 1), last_in_b(grid, i - 1, j - 1))
 }
 
-// Every cell but the first is one step from its origin. The other proofs use this and `step`, so
-// that they needn't open the recurrence.
+// Every cell but the first is one step from its origin.
 pub proof fn last_step<T: Equal + Exact>(grid: Grid<T>, i: Int, j: Int) {
   spec k = origin(grid, i, j).0
   spec l = origin(grid, i, j).1
@@ -118,10 +100,6 @@ pub proof fn last_step<T: Equal + Exact>(grid: Grid<T>, i: Int, j: Int) {
 
   claim is_step(grid, k, l, i, j)
   claim cell(grid, i, j) == cell(grid, k, l) + step_cost(grid, k, l, i, j)
-
-  unfold origin(grid, i, j)
-  unfold cell(grid, i, j) 1
-  edge(grid, max(i - 1, 0), max(j - 1, 0))
 }
 
 // Values never fall along a diagonal.
@@ -141,15 +119,10 @@ proof fn next_is_no_less<T: Equal + Exact>(grid: Grid<T>, i: Int, j: Int) {
   decreases i + j
   claim cell(grid, i, j) <= cell(grid, i + 1, j + 1)
 
-  last_step(grid, i + 1, j + 1)
   (k, l) = origin(grid, i + 1, j + 1)
   if k <= i and l <= j {
     rewrite(grid, k, l, i, j)
-  } else if k == 0 or l == 0 {
-    edge(grid, k, l)
-    edge(grid, i, j)
-  } else {
+  } else if k > 0 and l > 0 {
     next_is_no_less(grid, k - 1, l - 1)
-    rewrite(grid, k - 1, l - 1, i, j)
   }
 }

@@ -1,7 +1,8 @@
 // One edit of b moves it at most 1 further from a, under Levenshtein and unrestricted Damerau.
 //
 // Each proof takes the cheapest steps through the grid as it was `before` the edit, and gives steps
-// through the grid `after` it that cost at most 1 more.
+// through the grid `after` it that cost at most 1 more. The prover could find some of those by
+// itself, but each route is written out in full so that a reader can follow it.
 
 import ../core/recurrence { Grid, cell, same }
 import ./cells { any_swap, is_step, keep, last_step, origin, rewrite, step_cost }
