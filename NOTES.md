@@ -1,8 +1,18 @@
 # Notes
 
+## Open questions about the spec
+- Does "metric" cover a measure's similarity score too? It's taken to cover only the distance. The score has the familiar scaling, under which `1 - score` breaks the triangle inequality ("ab", "abc", "bc").
+- Are two encodings of one accented letter "equal sequences"? They're taken not to be, so a distance is zero exactly when the texts are `==`. A caller can normalize first.
+
 ## Rules that must always hold
 1. An edit distance is the fewest edits that turn one sequence into the other, and a Jaro-Winkler score is the textbook one.
 2. A cut-off never changes an answer that lies within range, and every other pair is reported as out of range.
 3. A measure that says it's a metric is one: its distance is symmetric, is zero only for equal sequences, and obeys the triangle inequality. Levenshtein and unrestricted Damerau say so, and the other two don't.
 4. A score lies between 0 and 1, and is 1 only for equal sequences.
 5. No pair takes longer than the product of its lengths calls for, and no sequence or cut-off crashes a call.
+
+## Other rules
+- Any number is a valid cut-off. Every pair is out of range of a negative `max_distance`, and of a `min_score` that's over 1 or NaN.
+- Jaro-Winkler matches items that are at most half the longer length (rounded down) less 1 apart, or at the same position. It halves the matches that are out of order, and rounds that down, as Winkler's own code does.
+- CR LF is one character.
+- Asking for Jaro-Winkler's distance is a caller's mistake. The checker reports it where the measure is written out, and otherwise the call panics.

@@ -1,7 +1,7 @@
 // Each measure's label is held against what the measure does.
 
 import similarity { Measure, distance, score }
-import ./samples { all_words }
+import ./samples { all_words, edit_measures }
 
 expect Measure.all.filter(measure => measure.is_metric) == [:levenshtein, :damerau]
 
@@ -40,4 +40,11 @@ test "the label is about distances, since 1 - score is no metric" {
   (ab, aba, ba) = ("ab".bytes, "aba".bytes, "ba".bytes)
   detour = (1.0 - score(:levenshtein, ab, aba)) + (1.0 - score(:levenshtein, aba, ba))
   expect detour < 1.0 - score(:levenshtein, ab, ba)
+}
+
+test "swaps don't make it one either" {
+  measure = each(edit_measures)
+  (ab, abc, bc) = ("ab".bytes, "abc".bytes, "bc".bytes)
+  detour = (1.0 - score(measure, ab, abc)) + (1.0 - score(measure, abc, bc))
+  expect detour < 1.0 - score(measure, ab, bc)
 }
