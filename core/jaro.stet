@@ -1,9 +1,7 @@
 // Jaro-Winkler similarity, with Winkler's own constants.
 
 import ./cut_off
-
-// A common prefix earns a bonus for at most this many items.
-const max_prefix = 4
+import ./jaro_score { Counts, max_prefix }
 
 // Returns the score if it's at least `min_score`.
 pub fn score_at_least<T: Equal>(a: [T], b: [T], min_score: F64) -> F64? {
@@ -11,15 +9,12 @@ pub fn score_at_least<T: Equal>(a: [T], b: [T], min_score: F64) -> F64? {
 
   // Fewer matches than this would fall short even if they were all in order.
   needed = try cut_off.least_count(min(a.size, b.size), min_score, matches => {
-    score_of(Counts { matches, transpositions: 0 }, a.size, b.size, prefix)
+    jaro_score.upper_bound(matches, a.size, b.size, prefix)
   })
 
-  score = score_of(try count_matches(a, b, needed), a.size, b.size, prefix)
+  score = jaro_score.of(try count_matches(a, b, needed), a.size, b.size, prefix)
   if score >= min_score { score } else { none }
 }
-
-// A transposition is two matches that are out of order. An odd one over isn't counted.
-type Counts { matches: Size, transpositions: Size }
 
 // Matches each item of `a` with the first equal item of `b` that's near enough and still free. It
 // gives up once too few items are left to make `needed` matches.
@@ -64,21 +59,4 @@ fn count_matches<T: Equal>(a: [T], b: [T], needed: Size) -> Counts? {
   }
 
   Counts { matches: matched_in_a.size, transpositions: out_of_order / 2 }
-}
-
-// Works with whole numbers until one last division. Adding up three rounded fractions would put
-// some scores of exactly 0.7 over Winkler's threshold, and some of exactly 0.8 under a cut-off.
-fn score_of(counts: Counts, a_size: Size, b_size: Size, prefix: Size) -> F64 {
-  if a_size == 0 and b_size == 0 { return 1.0 }
-  if counts.matches == 0 { return 0.0 }
-  (matches, a, b) = (F64(counts.matches), F64(a_size), F64(b_size))
-
-  // Jaro's score is 1 - missing / whole.
-  whole = 3.0 * matches * (a * b)
-  unmatched = (a - matches) * b + (b - matches) * a
-  missing = unmatched * matches + F64(counts.transpositions) * (a * b)
-
-  // If that's over 0.7, each item of the prefix makes up a tenth of what's missing.
-  tenths = if 10.0 * missing < 3.0 * whole { F64(10 - prefix) } else { 10.0 }
-  (10.0 * whole - tenths * missing) / (10.0 * whole)
 }

@@ -31,7 +31,31 @@ test "pairs of hundreds of items get the textbook's score" (seed: u32, size: Med
   // b has the start of a, then some new items, and then a part of a from somewhere else.
   added = List.filled_by(rng.below(size / 2), _ => rng.below(letters))
   b = a[..rng.below(6)] + added + a[rng.below(size)..]
-  (top, bottom) = plain.jaro_winkler(a, b)
-  expect_score(a, b, F64(top) / F64(bottom))
-  expect_score(b, a, F64(top) / F64(bottom))
+  expect_score(a, b, plain.jaro_winkler(a, b))
+  expect_score(b, a, plain.jaro_winkler(a, b))
+}
+
+// Returns the numbers below `size`, with the last ones swapped in pairs.
+fn with_swaps(size: Int, swaps: Int) -> List<Int> {
+  var items = List.filled_by(size, at => at)
+  for pair in 0..swaps { items.swap(size - 2 * pair - 2, size - 2 * pair - 1) }
+  items
+}
+
+test "a long pair earns the bonus only if Jaro's score is over 0.7" {
+  // Each of these scores exactly 0.7. Rounded products once gave the first 0.82.
+  (size, longer, swaps) = each((85_561, 855_610, 0), (100_010, 500_050, 10_001))
+  (a, b) = (with_swaps(size, swaps), with_swaps(longer + 1, 0))
+  expect_score(a, b[..longer], 0.7)
+  expect 0.6999 < score(:jaro_winkler, a, b) < 0.7
+  expect 0.82 < score(:jaro_winkler, a, b[..longer - 1]) < 0.8201
+}
+
+test "a long pair gets the float nearest to its exact score" {
+  size = each(48_451, 100_003, 123_457)
+  (longer, swaps) = each((size, 1), (size + 1, 0), (size + 999, size / 3), (3 * size + 1, size / 3))
+  (a, b) = (with_swaps(size, swaps), with_swaps(longer, 0))
+  expected = plain.jaro_winkler_of(size, longer, size, swaps, 4)
+  expect_score(a, b, expected)
+  expect_score(b, a, expected)
 }

@@ -1,5 +1,6 @@
 // The measures as textbooks give them, with no shortcuts. Nothing here calls the package.
 
+import big { Integer }
 import similarity { EditMeasure }
 
 // Wagner and Fischer's table, with Lowrance and Wagner's rule for swaps.
@@ -23,9 +24,8 @@ pub fn distance<T: Equal>(measure: EditMeasure, a: [T], b: [T]) -> Int {
   cells[a.size][b.size]
 }
 
-// Returns the score as an exact fraction.
-pub fn jaro_winkler<T: Equal>(a: [T], b: [T]) -> (Int, Int) {
-  if a.is_empty() and b.is_empty() { return (1, 1) }
+pub fn jaro_winkler<T: Equal>(a: [T], b: [T]) -> F64 {
+  if a.is_empty() and b.is_empty() { return 1.0 }
   window = max(max(a.size, b.size) / 2 - 1, 0)
   var in_a = List<Int>(), in_b = List<Int>()
   for i in 0..a.size {
@@ -39,15 +39,29 @@ pub fn jaro_winkler<T: Equal>(a: [T], b: [T]) -> (Int, Int) {
   }
 
   m = in_a.size
-  if m == 0 { return (0, 1) }
+  if m == 0 { return 0.0 }
   in_b.sort()
   var out_of_order = 0, prefix = 0
   for k in 0..m { out_of_order += Int(a[in_a[k]] != b[in_b[k]]) }
   while prefix < min(4, min(a.size, b.size)) and a[prefix] == b[prefix] { prefix += 1 }
+  jaro_winkler_of(a.size, b.size, m, out_of_order / 2, prefix)
+}
 
-  // Jaro's score is (m / a.size + m / b.size + (m - transpositions) / m) / 3.
-  top = m * m * b.size + m * m * a.size + (m - out_of_order / 2) * a.size * b.size
-  bottom = 3 * a.size * b.size * m
-  if 10 * top <= 7 * bottom { return (top, bottom) }
-  (10 * top + prefix * (bottom - top), 10 * bottom)
+// Works out the score for two sizes, m matches and t transpositions as an exact fraction, and
+// returns the float that's nearest to it.
+pub fn jaro_winkler_of(a: Int, b: Int, m: Int, t: Int, prefix: Int) -> F64 {
+  // Jaro's score is (m / a + m / b + (m - t) / m) / 3.
+  var top = product([m, m, b]).add(product([m, m, a])).add(product([m - t, a, b]))
+  var bottom = product([3, a, b, m])
+  if top.mul_int(10).compare(bottom.mul_int(7)) > 0 {
+    (top, bottom) = (top.mul_int(10).add(bottom.sub(top).mul_int(prefix)), bottom.mul_int(10))
+  }
+
+  top.divide_to_float(bottom) else panic("there is a match, so neither size is 0")
+}
+
+fn product(factors: [Int]) -> Integer {
+  var total = Integer.from_int(1)
+  for factor in factors { total = total.mul_int(factor) }
+  total
 }

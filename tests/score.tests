@@ -40,11 +40,7 @@ test "a cut-off may be any float" {
 }
 
 fn plain_score<T: Equal>(measure: Measure, a: [T], b: [T]) -> F64 {
-  if measure is :jaro_winkler {
-    (top, bottom) = plain.jaro_winkler(a, b)
-    return F64(top) / F64(bottom)
-  }
-
+  if measure is :jaro_winkler { return plain.jaro_winkler(a, b) }
   longer = max(1, max(a.size, b.size))
   F64(longer - plain.distance(measure, a, b)) / F64(longer)
 }
