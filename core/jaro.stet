@@ -19,6 +19,10 @@ pub fn score_at_least<T: Equal>(a: [T], b: [T], min_score: F64) -> F64? {
 // Matches each item of `a` with the first equal item of `b` that's near enough and still free. It
 // gives up once too few items are left to make `needed` matches.
 fn count_matches<T: Equal>(a: [T], b: [T], needed: Size) -> Counts? {
+  claim if result is some(counts) {
+    jaro_score.are_possible(counts.matches, counts.transpositions, a.size, b.size)
+  }
+
   window = max(max(a.size, b.size) / 2 - 1, 0)
 
   // free[first..] has the positions of b that can still be matched, in order. Searching only those
@@ -50,7 +54,7 @@ fn count_matches<T: Equal>(a: [T], b: [T], needed: Size) -> Counts? {
 
   var next = 0, out_of_order = 0
   for at, item in b {
-    invariant next == is_taken[..at].count(taken => taken)
+    invariant next == is_taken[..at].count(taken => taken) and 0 <= out_of_order <= next
 
     if is_taken[at] {
       out_of_order += Int(a[matched_in_a[next]] != item)

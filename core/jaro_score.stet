@@ -7,6 +7,10 @@
 // each sequence, and the transpositions for each match. If that score is over 0.7, each item of the
 // common prefix makes up a tenth of what's missing.
 
+part jaro_fractions
+
+import ./jaro_textbook { exact_score, rounded, steps_below_one }
+
 // A common prefix earns a bonus for at most this many items.
 pub const max_prefix = 4
 
@@ -24,6 +28,11 @@ pub data Counts { matches: Size, transpositions: Size }
 
 // Returns the float that's nearest to the exact score.
 pub fn of(counts: Counts, a_size: Size, b_size: Size, prefix: Prefix) -> F64 {
+  proved require are_possible(counts.matches, counts.transpositions, a_size, b_size)
+  claim result
+    == rounded(exact_score(a_size, b_size, counts.matches, counts.transpositions, prefix))
+  claim never panics
+
   if counts.matches == 0 {
     return if a_size == 0 and b_size == 0 { 1.0 } else { 0.0 }
   }
@@ -33,12 +42,16 @@ pub fn of(counts: Counts, a_size: Size, b_size: Size, prefix: Prefix) -> F64 {
     missing = missing_times((10 - prefix) * one, counts, a_size, b_size)
   }
 
+  proof steps_of(a_size, b_size, counts.matches, counts.transpositions, prefix)
   score_without(missing / 30)
 }
 
 // Returns at least the score of any pair with no more matches, and very little more than the best
 // such score. It's much quicker than `of`, for the search that a cut-off makes.
 pub fn upper_bound(matches: Size, a_size: Size, b_size: Size, prefix: Prefix) -> F64 {
+  proved require matches <= min(a_size, b_size)
+  claim never panics
+
   if a_size == 0 or b_size == 0 { return 1.0 }
   missing = (a_size - matches) * (one / a_size) + (b_size - matches) * (one / b_size)
   tenths = if 10 * missing < 9 * one { 10 - prefix } else { 10 }
@@ -51,6 +64,11 @@ fn score_without(steps: Int) -> F64 { F64(2 * (one - steps) - 1) / F64(2 * one) 
 
 // Returns scale * missing, rounded down.
 fn missing_times(scale: Int, counts: Counts, a_size: Size, b_size: Size) -> Int {
+  proved require 0 <= scale <= 10 * one, counts.matches > 0
+  proved require are_possible(counts.matches, counts.transpositions, a_size, b_size)
+  claim result == scaled_missing(scale, a_size, b_size, counts.matches, counts.transpositions)
+  claim never panics
+
   (matches, transpositions) = (counts.matches, counts.transpositions)
   if max(a_size, b_size) <= max_short_size {
     unmatched = (a_size - matches) * b_size + (b_size - matches) * a_size
@@ -61,10 +79,19 @@ fn missing_times(scale: Int, counts: Counts, a_size: Size, b_size: Size) -> Int 
   // A common denominator could overflow even an i128, so the whole parts are taken out first.
   (in_a, in_b) = (i128(scale) * (a_size - matches), i128(scale) * (b_size - matches))
   rests = add_fractions(in_a % a_size * matches, a_size, in_b % b_size * matches, b_size)
+  proof {
+    whole_parts_come_out(in_a, a_size, in_b, b_size, scale * transpositions, matches)
+    is_in_range(scale, a_size, b_size, matches, transpositions)
+  }
+
   Int(in_a / a_size + in_b / b_size + (rests + i128(scale) * transpositions) / matches)
 }
 
 // Returns x / a + y / b, rounded down.
 fn add_fractions(x: i128, a: Size, y: i128, b: Size) -> i128 {
+  proved require 0 <= x < 1 << 112, 0 <= y < 1 << 112, a > 0, b > 0
+  claim result == (x * b + y * a) / (a * b)
+  claim never panics
+
   x / a + y / b + Int(x % a * b + y % b * a >= i128(a) * b)
 }

@@ -1,0 +1,73 @@
+// Why the whole numbers that make a score stand for the textbook's fraction.
+
+part of jaro_score
+
+// Whether two sequences of these sizes could have m matches and t transpositions.
+pub spec fn are_possible(m: Int, t: Int, a: Int, b: Int) -> Bool {
+  0 <= 2 * t <= m <= min(a, b) and max(a, b) <= Size.max_items()
+}
+
+// What's missing from Jaro's score is this over a * b * m.
+spec fn missing_top(a: Int, b: Int, m: Int, t: Int) -> Int {
+  (a - m) * b * m + (b - m) * a * m + t * a * b
+}
+
+spec fn scaled_missing(scale: Int, a: Int, b: Int, m: Int, t: Int) -> Int {
+  if a * b * m <= 0 { 0 } else { scale * missing_top(a, b, m, t) / (a * b * m) }
+}
+
+proof fn is_in_range(scale: Int, a: Int, b: Int, m: Int, t: Int) {
+  require are_possible(m, t, a, b), m > 0, scale >= 0
+  claim a * b * m > 0 and 0 <= 2 * missing_top(a, b, m, t) <= 5 * (a * b * m)
+  claim 0 <= 2 * scaled_missing(scale, a, b, m, t) <= 5 * scale
+}
+
+proof fn whole_parts_come_out(x: Int, a: Int, y: Int, b: Int, z: Int, m: Int) {
+  spec rests = (x % a * m * b + y % b * m * a) / (a * b)
+
+  require x >= 0, y >= 0, z >= 0, a > 0, b > 0, m > 0
+
+  claim x / a + y / b + (rests + z) / m == (x * b * m + y * a * m + z * a * b) / (a * b * m)
+
+  whole = x / a + y / b + (rests + z) / m
+  rest = (rests + z) % m * (a * b) + (x % a * m * b + y % b * m * a) % (a * b)
+  division_is_unique(x * b * m + y * a * m + z * a * b, a * b * m, whole, rest)
+}
+
+// The tenths of what's missing that the prefix doesn't make up.
+spec fn tenths_left(a: Int, b: Int, m: Int, t: Int, prefix: Int) -> Int {
+  if scaled_missing(10 * one, a, b, m, t) < 9 * one { 10 - prefix } else { 10 }
+}
+
+proof fn steps_of(a: Int, b: Int, m: Int, t: Int, prefix: Prefix) {
+  spec steps = steps_below_one(exact_score(a, b, m, t, prefix))
+
+  require are_possible(m, t, a, b), m > 0
+
+  claim steps == scaled_missing(tenths_left(a, b, m, t, prefix) * one, a, b, m, t) / 30
+  claim 0 <= steps < one
+
+  (missing, whole) = (missing_top(a, b, m, t), a * b * m)
+  tenths = tenths_left(a, b, m, t, prefix)
+  is_in_range(tenths * one, a, b, m, t)
+  quotient_bound(10 * one * missing, whole, 9 * one)
+  exact = exact_score(a, b, m, t, prefix)
+  if 10 * missing < 9 * whole {
+    prove exact.bottom == 30 * whole and exact.bottom - exact.top == tenths * missing
+    divides_in_turn(tenths * one * missing, whole, 30, 1)
+  } else {
+    prove exact.bottom == 3 * whole and exact.bottom - exact.top == missing
+    divides_in_turn(one * missing, whole, 3, 10)
+  }
+}
+
+proof fn divides_in_turn(n: Int, first: Int, second: Int, factor: Int) {
+  require n >= 0, first > 0, second > 0, factor > 0
+  claim factor * n / first / (factor * second) == n / (second * first)
+
+  quotient = n / (second * first)
+  quotient_bound(factor * n, first, quotient * factor * second)
+  quotient_bound(factor * n, first, (quotient + 1) * factor * second)
+  rest = factor * n / first - quotient * factor * second
+  division_is_unique(factor * n / first, factor * second, quotient, rest)
+}
