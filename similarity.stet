@@ -8,6 +8,7 @@ import unicode
 import ./core/cut_off
 import ./core/diagonals
 import ./core/jaro
+import ./core/jaro_textbook
 import ./core/measures
 import ./core/recurrence
 
@@ -45,7 +46,7 @@ pub fn distance_within<T: Equal>(measure: EditMeasure, a: [T], b: [T], max_dista
 // Returns how alike `a` and `b` are, from 0 to 1, where only equal sequences get 1. For a measure
 // that counts edits, that's 1 - distance / the longer size.
 pub fn score<T: Equal>(measure: Measure, a: [T], b: [T]) -> F64 {
-  claim if measure is not :jaro_winkler { result == edit_score(measure, a, b) }
+  claim result == textbook_score(measure, a, b)
 
   score_at_least(measure, a, b, 0.0) else panic("no score is negative")
 }
@@ -53,7 +54,10 @@ pub fn score<T: Equal>(measure: Measure, a: [T], b: [T]) -> F64 {
 // Returns the score if it's at least `min_score`, and otherwise none. The higher the cut-off, the
 // sooner a distant pair is given up.
 pub fn score_at_least<T: Equal>(measure: Measure, a: [T], b: [T], min_score: F64) -> F64? {
-  claim if result is some(found) { found >= min_score }
+  claim if result is some(found) {
+    found >= min_score and found == textbook_score(measure, a, b)
+  }
+
   claim if measure is not :jaro_winkler {
     if edit_score(measure, a, b) >= min_score {
       result == edit_score(measure, a, b)
@@ -72,7 +76,11 @@ pub fn score_at_least<T: Equal>(measure: Measure, a: [T], b: [T], min_score: F64
   share(longer - edits, longer)
 }
 
-// The score of a measure that counts edits, for the claims above.
+// The score as it's defined, for the claims above.
+spec fn textbook_score<T: Equal + Exact>(measure: Measure, a: [T], b: [T]) -> F64 {
+  if measure is :jaro_winkler { jaro_textbook.score(a, b) } else { edit_score(measure, a, b) }
+}
+
 spec fn edit_score<T: Equal + Exact>(measure: EditMeasure, a: [T], b: [T]) -> F64 {
   longer = max(a.size, b.size)
   if longer == 0 {

@@ -2,10 +2,14 @@
 
 import ./cut_off
 import ./jaro_score { Counts, max_prefix }
+import ./jaro_textbook as textbook
 
 // Returns the score if it's at least `min_score`.
 pub fn score_at_least<T: Equal>(a: [T], b: [T], min_score: F64) -> F64? {
+  claim if result is some(found) { found == textbook.score(a, b) }
+
   prefix = a.first_items(max_prefix).common_prefix(b).size
+  prove prefix == textbook.prefix(a, b, 0) by { unfold textbook.prefix(a, b, 0) 5 }
 
   // Fewer matches than this would fall short even if they were all in order.
   needed = try cut_off.least_count(min(a.size, b.size), min_score, matches => {
@@ -23,6 +27,11 @@ fn count_matches<T: Equal>(a: [T], b: [T], needed: Size) -> Counts? {
     jaro_score.are_possible(counts.matches, counts.transpositions, a.size, b.size)
   }
 
+  claim if result is some(counts) {
+    counts.matches == textbook.matches(a, b)
+      and counts.transpositions == textbook.transpositions(a, b)
+  }
+
   window = max(max(a.size, b.size) / 2 - 1, 0)
 
   // free[first..] has the positions of b that can still be matched, in order. Searching only those
@@ -31,6 +40,8 @@ fn count_matches<T: Equal>(a: [T], b: [T], needed: Size) -> Counts? {
   var is_taken = List.filled(b.size, false), matched_in_a = List<Size>()
   matched_in_a.reserve(min(a.size, b.size))
   for at, item in a {
+    invariant matched_in_a == textbook.matching(a, b, at).in_a
+    invariant is_taken == textbook.matching(a, b, at).is_taken
     invariant matched_in_a.size == is_taken.count(taken => taken)
     invariant free.size == b.size and 0 <= first <= min(at + window, b.size)
     invariant every i in first..free.size { 0 <= free[i] <= i and not is_taken[free[i]] }
@@ -39,22 +50,33 @@ fn count_matches<T: Equal>(a: [T], b: [T], needed: Size) -> Counts? {
       every i in first..j { free[i] < free[j] }
     }
 
+    // The list leaves out no position that's still free.
+    invariant every j in max(at - window, 0)..b.size { is_taken[j] or free[first..].has(j) }
+
     while first < free.size and free[first] < at - window { first += 1 }
     if matched_in_a.size + min(a.size - at, free.size - first) < needed { return none }
 
     // No position past the window has been matched yet, so each is still at its own index.
     end = min(at + window + 1, b.size)
+    spec partner = textbook.partner(a, b, is_taken, at, 0)
+    proof unfold textbook.matching(a, b, at + 1)
     if free[first..end].find_where(position => b[position] == item) is some(skipped) {
+      prove partner == free[first + skipped]
       is_taken[free[first + skipped]] = true
       matched_in_a.push(at)
+      spec before = free
       free.copy_items(first, first + 1, skipped)
+      proof keeps_the_others(before, free, first, skipped)
       first += 1
+    } else {
+      prove partner == b.size
     }
   }
 
   var next = 0, out_of_order = 0
   for at, item in b {
     invariant next == is_taken[..at].count(taken => taken) and 0 <= out_of_order <= next
+    invariant out_of_order == textbook.out_of_order(a, b, textbook.matching(a, b, a.size), at)
 
     if is_taken[at] {
       out_of_order += Int(a[matched_in_a[next]] != item)
@@ -63,4 +85,12 @@ fn count_matches<T: Equal>(a: [T], b: [T], needed: Size) -> Counts? {
   }
 
   Counts { matches: matched_in_a.size, transpositions: out_of_order / 2 }
+}
+
+// Moving the skipped positions up by one drops only the position that they're moved over.
+proof fn keeps_the_others(before: [Int], after: [Int], first: Int, skipped: Int) {
+  require 0 <= first <= first + skipped < before.size, after.size == before.size
+  require every i in first..first + skipped { after[i + 1] == before[i] }
+  require every i in first + skipped + 1..before.size { after[i] == before[i] }
+  claim every j in before[first..] { j == before[first + skipped] or after[first + 1..].has(j) }
 }
