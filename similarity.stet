@@ -54,18 +54,9 @@ pub fn score<T: Equal>(measure: Measure, a: [T], b: [T]) -> F64 {
 // Returns the score if it's at least `min_score`, and otherwise none. The higher the cut-off, the
 // sooner a distant pair is given up.
 pub fn score_at_least<T: Equal>(measure: Measure, a: [T], b: [T], min_score: F64) -> F64? {
-  claim if result is some(found) {
-    found >= min_score and found == textbook_score(measure, a, b)
-  }
+  spec expected = textbook_score(measure, a, b)
 
-  claim if measure is not :jaro_winkler {
-    if edit_score(measure, a, b) >= min_score {
-      result == edit_score(measure, a, b)
-    } else {
-      result is none
-    }
-  }
-
+  claim if expected >= min_score { result == expected } else { result is none }
   claim never panics
   claim terminates
 
@@ -78,10 +69,7 @@ pub fn score_at_least<T: Equal>(measure: Measure, a: [T], b: [T], min_score: F64
 
 // The score as it's defined, for the claims above.
 spec fn textbook_score<T: Equal + Exact>(measure: Measure, a: [T], b: [T]) -> F64 {
-  if measure is :jaro_winkler { jaro_textbook.score(a, b) } else { edit_score(measure, a, b) }
-}
-
-spec fn edit_score<T: Equal + Exact>(measure: EditMeasure, a: [T], b: [T]) -> F64 {
+  if measure is :jaro_winkler { return jaro_textbook.score(a, b) }
   longer = max(a.size, b.size)
   if longer == 0 {
     1.0

@@ -1,19 +1,31 @@
 // Jaro-Winkler similarity, with Winkler's own constants.
 
+import ../lemmas/matchings
 import ./cut_off
 import ./jaro_score { Counts, max_prefix }
 import ./jaro_textbook as textbook
 
 // Returns the score if it's at least `min_score`.
 pub fn score_at_least<T: Equal>(a: [T], b: [T], min_score: F64) -> F64? {
-  claim if result is some(found) { found == textbook.score(a, b) }
+  spec expected = textbook.score(a, b)
+
+  claim if expected >= min_score { result == expected } else { result is none }
 
   prefix = a.first_items(max_prefix).common_prefix(b).size
   prove prefix == textbook.prefix(a, b, 0) by { unfold textbook.prefix(a, b, 0) 5 }
 
+  spec matches = textbook.matches(a, b)
+  spec transpositions = textbook.transpositions(a, b)
+  proof matchings.are_possible(a, b)
+  prove every most in matches..min(a.size, b.size) + 1 {
+    expected <= jaro_score.upper_bound(most, a.size, b.size, prefix)
+  } by {
+    jaro_score.is_upper_bound(most, a.size, b.size, matches, transpositions, prefix)
+  }
+
   // Fewer matches than this would fall short even if they were all in order.
-  needed = try cut_off.least_count(min(a.size, b.size), min_score, matches => {
-    jaro_score.upper_bound(matches, a.size, b.size, prefix)
+  needed = try cut_off.least_count(min(a.size, b.size), min_score, most => {
+    jaro_score.upper_bound(most, a.size, b.size, prefix)
   })
 
   score = jaro_score.of(try count_matches(a, b, needed), a.size, b.size, prefix)
@@ -24,12 +36,10 @@ pub fn score_at_least<T: Equal>(a: [T], b: [T], min_score: F64) -> F64? {
 // gives up once too few items are left to make `needed` matches.
 fn count_matches<T: Equal>(a: [T], b: [T], needed: Size) -> Counts? {
   claim if result is some(counts) {
-    jaro_score.are_possible(counts.matches, counts.transpositions, a.size, b.size)
-  }
-
-  claim if result is some(counts) {
     counts.matches == textbook.matches(a, b)
       and counts.transpositions == textbook.transpositions(a, b)
+  } else {
+    textbook.matches(a, b) < needed
   }
 
   window = max(max(a.size, b.size) / 2 - 1, 0)
@@ -54,6 +64,7 @@ fn count_matches<T: Equal>(a: [T], b: [T], needed: Size) -> Counts? {
     invariant every j in max(at - window, 0)..b.size { is_taken[j] or free[first..].has(j) }
 
     while first < free.size and free[first] < at - window { first += 1 }
+    proof matchings.few_are_left(a, b, at, free[first..])
     if matched_in_a.size + min(a.size - at, free.size - first) < needed { return none }
 
     // No position past the window has been matched yet, so each is still at its own index.
@@ -75,7 +86,7 @@ fn count_matches<T: Equal>(a: [T], b: [T], needed: Size) -> Counts? {
 
   var next = 0, out_of_order = 0
   for at, item in b {
-    invariant next == is_taken[..at].count(taken => taken) and 0 <= out_of_order <= next
+    invariant next == is_taken[..at].count(taken => taken)
     invariant out_of_order == textbook.out_of_order(a, b, textbook.matching(a, b, a.size), at)
 
     if is_taken[at] {

@@ -71,3 +71,43 @@ proof fn divides_in_turn(n: Int, first: Int, second: Int, factor: Int) {
   rest = factor * n / first - quotient * factor * second
   division_is_unique(factor * n / first, factor * second, quotient, rest)
 }
+
+// No pair with at most `most` matches scores over the bound.
+pub proof fn is_upper_bound(most: Size, a: Size, b: Size, m: Int, t: Int, prefix: Prefix) {
+  require are_possible(m, t, a, b), m <= most <= min(a, b)
+  claim rounded(exact_score(a, b, m, t, prefix)) <= upper_bound(most, a, b, prefix)
+
+  if m > 0 {
+    // The bound's own count of what's missing is never too high, at either scale.
+    steps_of(a, b, m, t, prefix)
+    estimate_is_low(10, most, a, b, m, t)
+    estimate_is_low(10 - prefix, most, a, b, m, t)
+    missing = estimate(most, a, b)
+    tenths = if 10 * missing < 9 * one { 10 - prefix } else { 10 }
+    fewer_steps_score_more(tenths * missing / 30, exact_score(a, b, m, t, prefix))
+  }
+}
+
+proof fn fewer_steps_score_more(steps: Int, fraction: jaro_textbook.Fraction) {
+  require 0 <= steps <= steps_below_one(fraction) < one
+  claim rounded(fraction) <= score_without(steps)
+}
+
+spec fn estimate(most: Int, a: Int, b: Int) -> Int {
+  if a <= 0 or b <= 0 { 0 } else { (a - most) * (one / a) + (b - most) * (one / b) }
+}
+
+proof fn estimate_is_low(tenths: Int, most: Int, a: Int, b: Int, m: Int, t: Int) {
+  spec low = estimate(most, a, b)
+
+  require are_possible(m, t, a, b), 0 < m <= most <= min(a, b), tenths >= 0
+
+  claim 0 <= tenths * low <= scaled_missing(tenths * one, a, b, m, t)
+
+  prove (a - most) * (one / a) * a <= (a - m) * one
+  prove (b - most) * (one / b) * b <= (b - m) * one
+  prove low * (a * b) <= one * ((a - m) * b + (b - m) * a)
+  prove low * (a * b * m) <= one * missing_top(a, b, m, t)
+  is_in_range(tenths * one, a, b, m, t)
+  quotient_bound(tenths * one * missing_top(a, b, m, t), a * b * m, tenths * low)
+}

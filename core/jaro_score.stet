@@ -49,7 +49,7 @@ pub fn of(counts: Counts, a_size: Size, b_size: Size, prefix: Prefix) -> F64 {
 // Returns at least the score of any pair with no more matches, and very little more than the best
 // such score. It's much quicker than `of`, for the search that a cut-off makes.
 pub fn upper_bound(matches: Size, a_size: Size, b_size: Size, prefix: Prefix) -> F64 {
-  proved require matches <= min(a_size, b_size)
+  require matches <= min(a_size, b_size)
   claim never panics
 
   if a_size == 0 or b_size == 0 { return 1.0 }

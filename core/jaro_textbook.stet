@@ -49,9 +49,12 @@ pub spec fn partner<T: Equal + Exact>(a: [T], b: [T], is_taken: [Bool], i: Int, 
 }
 
 pub spec fn can_match<T: Equal + Exact>(a: [T], b: [T], is_taken: [Bool], i: Int, j: Int) -> Bool {
-  window = max(max(a.size, b.size) / 2 - 1, 0)
-  i - window <= j <= i + window and same(a, b, i, j) and j < is_taken.size and not is_taken[j]
+  is_near = i - window(a.size, b.size) <= j <= i + window(a.size, b.size)
+  is_near and same(a, b, i, j) and j < is_taken.size and not is_taken[j]
 }
+
+// How far apart two items may be, and still be matched.
+pub spec fn window(a_size: Int, b_size: Int) -> Int { max(max(a_size, b_size) / 2 - 1, 0) }
 
 // Lines up the matched items of a with those of b[..n], and counts the pairs that differ.
 pub spec fn out_of_order<T: Equal + Exact>(a: [T], b: [T], found: Matching, n: Int) -> Int {
