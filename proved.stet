@@ -4,14 +4,33 @@
 import ./core/edits { Edit, after_edits }
 import ./core/recurrence
 import ./lemmas/basics
+import ./lemmas/perfect_score
 import ./lemmas/scripts
-import ./similarity { EditMeasure, Measure, distance, distance_within }
+import ./similarity { EditMeasure, Measure, distance, distance_within, score, score_at_least }
 
 pub proof fn cut_off_changes_nothing<T: Equal>(measure: EditMeasure, a: [T], b: [T], limit: Int) {
   claim if distance(measure, a, b) <= limit {
     distance_within(measure, a, b, limit) == distance(measure, a, b)
   } else {
     distance_within(measure, a, b, limit) is none
+  }
+}
+
+pub proof fn score_cut_off_changes_nothing<T: Equal>(measure: Measure, a: [T], b: [T], limit: F64) {
+  claim if score(measure, a, b) >= limit {
+    score_at_least(measure, a, b, limit) == score(measure, a, b)
+  } else {
+    score_at_least(measure, a, b, limit) is none
+  }
+}
+
+pub proof fn score_is_one_only_if_equal<T: Equal>(measure: Measure, a: [T], b: [T]) {
+  claim (score(measure, a, b) == 1.0) == (a == b)
+
+  if measure is :jaro_winkler {
+    perfect_score.of_jaro_winkler(a, b)
+  } else {
+    perfect_score.of_edits(measure, a, b)
   }
 }
 

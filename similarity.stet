@@ -47,6 +47,9 @@ pub fn distance_within<T: Equal>(measure: EditMeasure, a: [T], b: [T], max_dista
 // that counts edits, that's 1 - distance / the longer size.
 pub fn score<T: Equal>(measure: Measure, a: [T], b: [T]) -> F64 {
   claim result == textbook_score(measure, a, b)
+  claim 0.0 <= result <= 1.0
+  claim never panics
+  claim terminates
 
   score_at_least(measure, a, b, 0.0) else panic("no score is negative")
 }

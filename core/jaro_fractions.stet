@@ -111,3 +111,42 @@ proof fn estimate_is_low(tenths: Int, most: Int, a: Int, b: Int, m: Int, t: Int)
   is_in_range(tenths * one, a, b, m, t)
   quotient_bound(tenths * one * missing_top(a, b, m, t), a * b * m, tenths * low)
 }
+
+// Even in the largest pair, one item that's unmatched or transposed takes too much to round away.
+pub proof fn is_one_only_if_perfect(a: Int, b: Int, m: Int, t: Int, prefix: Prefix) {
+  require are_possible(m, t, a, b)
+  claim (rounded(exact_score(a, b, m, t, prefix)) == 1.0) == (m == a and m == b and t == 0)
+
+  if m > 0 {
+    steps_of(a, b, m, t, prefix)
+    scale = tenths_left(a, b, m, t, prefix) * one
+    is_in_range(scale, a, b, m, t)
+    if m < a or m < b or t > 0 {
+      one_flaw_counts(a, b, m, t)
+      quotient_bound(scale * missing_top(a, b, m, t), a * b * m, 1500)
+      stays_under_one(exact_score(a, b, m, t, prefix))
+    } else {
+      prove steps_below_one(exact_score(a, b, m, t, prefix)) == 0
+    }
+  }
+}
+
+proof fn one_flaw_counts(a: Int, b: Int, m: Int, t: Int) {
+  require are_possible(m, t, a, b), m > 0, m < a or m < b or t > 0
+  claim Size.max_items() * missing_top(a, b, m, t) >= a * b * m
+
+  prove (a - m) * b * m >= 0 and (b - m) * a * m >= 0 and t * a * b >= 0
+
+  if m < a {
+    prove missing_top(a, b, m, t) >= b * m and Size.max_items() * (b * m) >= a * b * m
+  } else if m < b {
+    prove missing_top(a, b, m, t) >= a * m and Size.max_items() * (a * m) >= a * b * m
+  } else {
+    prove missing_top(a, b, m, t) >= a * b and Size.max_items() * (a * b) >= a * b * m
+  }
+}
+
+proof fn stays_under_one(fraction: jaro_textbook.Fraction) {
+  require steps_below_one(fraction) >= 50
+  claim rounded(fraction) < 1.0
+}

@@ -17,6 +17,7 @@ pub spec fn transpositions<T: Equal + Exact>(a: [T], b: [T]) -> Int {
 // Where the common prefix ends, looking from `at` on, or 4 if it's longer.
 pub spec fn prefix<T: Equal + Exact>(a: [T], b: [T], at: Int) -> Int {
   decreases max(4 - at, 0)
+  claim at <= result <= max(at, 4)
 
   if at < 4 and same(a, b, at, at) { prefix(a, b, at + 1) } else { at }
 }
@@ -91,6 +92,8 @@ pub spec fn steps_below_one(fraction: Fraction) -> Int {
 // The float that's nearest to the middle of the step that a fraction lies in. From 1/8 up, no float
 // is nearer to the fraction itself.
 pub spec fn rounded(fraction: Fraction) -> F64 {
+  claim 0.0 <= result <= 1.0
+
   steps = steps_below_one(fraction)
   if 0 <= steps < 1 << 56 { F64((1 << 57) - 2 * steps - 1) / F64(1 << 57) } else { 0.0 }
 }

@@ -1,0 +1,160 @@
+// A score is 1 only for equal sequences.
+
+import ../core/jaro_score
+import ../core/jaro_textbook {
+  matches, matching, out_of_order, partner, prefix, same, score, transpositions,
+}
+import ../core/measures { EditMeasure }
+import ../core/recurrence { distance }
+import ./basics
+import ./matchings
+
+// Even in the longest pair, one edit takes too much to round away.
+pub proof fn of_edits<T: Equal + Exact>(measure: EditMeasure, a: [T], b: [T]) {
+  spec longer = max(a.size, b.size)
+
+  require longer <= Size.max_items()
+
+  claim if longer > 0 {
+    (F64(longer - distance(measure, a, b)) / F64(longer) == 1.0) == (a == b)
+  }
+
+  basics.zero_if_equal(measure, a, b)
+  if longer > 0 {
+    only_the_whole_is_one(longer - distance(measure, a, b), longer)
+  }
+}
+
+proof fn only_the_whole_is_one(part: Int, whole: Int) {
+  require 0 <= part <= whole, 0 < whole <= Size.max_items()
+  claim (F64(part) / F64(whole) == 1.0) == (part == whole)
+}
+
+pub proof fn of_jaro_winkler<T: Equal + Exact>(a: [T], b: [T]) {
+  require max(a.size, b.size) <= Size.max_items()
+  claim (score(a, b) == 1.0) == (a == b)
+
+  matchings.are_possible(a, b)
+  jaro_score.is_one_only_if_perfect(
+    a.size,
+    b.size,
+    matches(a, b),
+    transpositions(a, b),
+    prefix(a, b, 0),
+  )
+  if a == b { items_match_themselves(a, b, a.size) }
+  if matches(a, b) == a.size == b.size {
+    all_match(a, b, a.size)
+    matchings.one_partner_each(a, b, a.size)
+    lines_up_in_place(a, b, a.size)
+
+    // One item out of order wouldn't count as a transposition, but there's never just one.
+    if range_list(0, a.size).find_where(at => not same(a, b, at, at)) is some(at) {
+      same_items(a, b, a.size, a[at])
+      another_differs(a, b, at, a.size)
+    }
+  }
+}
+
+proof fn items_match_themselves<T: Equal + Exact>(a: [T], b: [T], n: Int) {
+  spec found = matching(a, b, n)
+
+  require a == b, 0 <= n <= a.size
+  decreases n
+
+  claim found.in_a.size == n and every j in 0..b.size { found.is_taken[j] == (j < n) }
+
+  unfold matching(a, b, n)
+  if n > 0 {
+    items_match_themselves(a, b, n - 1)
+    prove jaro_textbook.can_match(a, b, matching(a, b, n - 1).is_taken, n - 1, n - 1)
+    prove partner(a, b, matching(a, b, n - 1).is_taken, n - 1, 0) == n - 1
+  }
+}
+
+proof fn all_match<T: Equal + Exact>(a: [T], b: [T], n: Int) {
+  spec found = matching(a, b, n)
+
+  require n >= 0, found.in_a.size == n
+  decreases n
+
+  claim every i in 0..n { found.in_a[i] == i }
+
+  unfold matching(a, b, n)
+  if n > 0 {
+    matchings.one_partner_each(a, b, n - 1)
+    all_match(a, b, n - 1)
+  }
+}
+
+// How many of the first n positions hold different items.
+spec fn differences<T: Equal + Exact>(a: [T], b: [T], n: Int) -> Int {
+  claim result >= 0
+  claim (result == 0) == every at in 0..n { same(a, b, at, at) }
+
+  if n <= 0 {
+    0
+  } else {
+    differences(a, b, n - 1) + if same(a, b, n - 1, n - 1) { 0 } else { 1 }
+  }
+}
+
+// If every item is matched, each is lined up with the one at its own position.
+proof fn lines_up_in_place<T: Equal + Exact>(a: [T], b: [T], n: Int) {
+  spec found = matching(a, b, a.size)
+
+  require 0 <= n <= b.size, found.in_a.size == b.size
+  require every at in 0..b.size { found.in_a[at] == at and found.is_taken[at] }
+  decreases n
+
+  claim out_of_order(a, b, found, n) == differences(a, b, n)
+
+  if n > 0 { lines_up_in_place(a, b, n - 1) }
+}
+
+// How many of the first n items of b are taken and equal `item`.
+spec fn count_taken<T: Equal + Exact>(b: [T], is_taken: [Bool], item: T, n: Int) -> Int {
+  if n <= 0 or n > min(b.size, is_taken.size) { return 0 }
+  count_taken(b, is_taken, item, n - 1) + if is_taken[n - 1] and b[n - 1] == item { 1 } else { 0 }
+}
+
+// If all of a[..n] is matched, it has an item as often as its partners do.
+proof fn same_items<T: Equal + Exact>(a: [T], b: [T], n: Int, item: T) {
+  spec found = matching(a, b, n)
+
+  require 0 <= n <= a.size, found.in_a.size == n
+  decreases n
+
+  claim a[..n].count(each => each == item) == count_taken(b, found.is_taken, item, b.size)
+
+  unfold matching(a, b, n)
+  if n > 0 {
+    before = matching(a, b, n - 1).is_taken
+    matchings.one_partner_each(a, b, n - 1)
+    same_items(a, b, n - 1, item)
+    one_more_taken(b, before, partner(a, b, before, n - 1, 0), item, b.size)
+  }
+}
+
+proof fn one_more_taken<T: Equal + Exact>(b: [T], is_taken: [Bool], j: Int, item: T, n: Int) {
+  require 0 <= j < b.size, is_taken.size == b.size, not is_taken[j], 0 <= n <= b.size
+  decreases n
+  claim count_taken(b, is_taken.with_item_at(j, true), item, n)
+    == count_taken(b, is_taken, item, n) + if j < n and b[j] == item { 1 } else { 0 }
+
+  if n > 0 { one_more_taken(b, is_taken, j, item, n - 1) }
+}
+
+// b lacks a[at] at that position, so it takes a difference elsewhere to make up for it.
+proof fn another_differs<T: Equal + Exact>(a: [T], b: [T], at: Int, n: Int) {
+  spec is_taken = matching(a, b, a.size).is_taken
+
+  require 0 <= at < a.size, a.size == b.size, a[at] != b[at], 0 <= n <= a.size
+  require every j in 0..b.size { is_taken[j] }
+  decreases n
+
+  claim count_taken(b, is_taken, a[at], n) + (if at < n { 2 } else { 0 })
+    <= a[..n].count(each => each == a[at]) + differences(a, b, n)
+
+  if n > 0 { another_differs(a, b, at, n - 1) }
+}
