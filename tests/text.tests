@@ -1,5 +1,7 @@
+import random
 import similarity { Measure, characters, text_distance, text_score }
 import unicode
+import ./plain
 import ./samples { edit_measures }
 
 expect text_distance(:levenshtein, "kitten", "sitting") == 3
@@ -61,4 +63,24 @@ test "texts are measured as their characters are" (a: List<Piece>, b: List<Piece
 
 test "so is any other text" (a: Text, b: Text) {
   expect_measured_by_characters(each(Measure.all), a, b)
+}
+
+test "one character that isn't a byte counts once, however far into a long text it is" {
+  character = each("é", "e\u{301}", "\r\n")
+  (before, after) = each((0, 5000), (1000, 1000), (4095, 1), (70_000, 0))
+  (start, end) = ("a".repeat(before), "b".repeat(after))
+  (a, b) =
+    each(("{start}{character}{end}", "{start}x{end}"), ("{start}x{end}", "{start}{character}{end}"))
+  size = before + 1 + after
+  expect text_distance(:levenshtein, a, b) == 1
+  expect similarity.text_distance_within(:damerau, a, b, 1) == 1
+  expect text_score(:restricted_damerau, a, b) == F64(size - 1) / F64(size)
+  expect similarity.text_score_at_least(:jaro_winkler, a, b, 0.9)
+    == plain.jaro_winkler_of(size, size, size - 1, 0, min(before, 4))
+}
+
+test "long texts are measured as their characters are" (seed: u32, a: List<Piece>, b: List<Piece>) {
+  var rng = random.new(seed)
+  start = List.filled_by(rng.below(3000), _ => u8(rng.between('a', 'z'))).utf8_lossy()
+  expect_measured_by_characters(each(Measure.all), start + text_of(a), start + text_of(b))
 }
