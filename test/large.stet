@@ -2,16 +2,26 @@
 // would take most of an hour, so the time limit catches a shortcut that has stopped working.
 
 import random
-import similarity { EditMeasure, distance, distance_within, score, score_at_least }
+import similarity { EditMeasure, Measure, distance, distance_within, score, score_at_least }
+import tasks
 
 const million = 1_000_000
 const time_limit = 20s
 
 data Failure { name: Text }
 
-fn check(name: Str, is_right: fn() -> Bool) {
+const edit_measures: List<EditMeasure> = [:levenshtein, :restricted_damerau, :damerau]
+
+// A check that runs over the limit is stopped there, rather than left to finish.
+fn check(name: Str, is_right: concurrent fn() -> Bool) {
   start = Clock.monotonic()
-  passed = is_right()
+  passed = tasks.isolated(
+    limits: tasks.Limits { cpu: :total(time_limit) },
+    () => is_right(),
+  ) catch tasks.StopReport(_) {
+    false
+  }
+
   elapsed = Clock.monotonic() - start
   Console.print("{name}: {elapsed}")
   if not passed or elapsed > time_limit { fail Failure { name } }
@@ -25,8 +35,7 @@ fn main() {
   unlike = List.filled(million, 99)
   short = unlike[..10]
 
-  measures: List<EditMeasure> = [:levenshtein, :restricted_damerau, :damerau]
-  for measure in measures {
+  for measure in edit_measures {
     check("{measure}, alike", () => distance(measure, long, alike) == 1000)
     check("{measure}, cut off", () => distance_within(measure, long, unlike, 1000) is none)
     check("{measure}, score cut off", () => score_at_least(measure, long, unlike, 0.999) is none)
@@ -48,4 +57,25 @@ fn main() {
 
   text = "naïve 日本 ".repeat(100_000)
   check("text", () => similarity.text_distance(:damerau, "ab{text}", "ba{text}é") == 2)
+  check_text_cut_offs("ASCII", "a", "b")
+  check_text_cut_offs("non-ASCII", "é", "日")
+  check_text_cut_offs("mixed", "a", "日")
+}
+
+// The two texts are as long as each other and share nothing, so only stopping early is quick.
+fn check_text_cut_offs(kind: Str, in_a: Str, in_b: Str) {
+  (a, b) = (in_a.repeat(million), in_b.repeat(million))
+  for measure in edit_measures {
+    check(
+      "{measure}, {kind} text cut off",
+      () => similarity.text_distance_within(measure, a, b, 100) is none,
+    )
+  }
+
+  for measure in Measure.all {
+    check(
+      "{measure}, {kind} text score cut off",
+      () => similarity.text_score_at_least(measure, a, b, 0.99999) is none,
+    )
+  }
 }
