@@ -6,7 +6,10 @@ import ./core/recurrence
 import ./lemmas/basics
 import ./lemmas/perfect_score
 import ./lemmas/scripts
-import ./similarity { EditMeasure, Measure, distance, distance_within, score, score_at_least }
+import ./similarity {
+  EditMeasure, Measure, characters, distance, distance_within, score, score_at_least, text_distance,
+  text_score,
+}
 
 pub proof fn cut_off_changes_nothing<T: Equal>(measure: EditMeasure, a: [T], b: [T], limit: Int) {
   claim if distance(measure, a, b) <= limit {
@@ -74,4 +77,37 @@ pub proof fn fewer_edits_are_not<T: Equal + Exact>(measure: EditMeasure, a: [T],
 
   basics.zero_if_equal(measure, a, a)
   scripts.moves_at_most(measure, a, a, edits)
+}
+
+// The laws again, for texts.
+
+pub proof fn text_distance_is_symmetric(measure: EditMeasure, a: Str, b: Str) {
+  claim text_distance(measure, a, b) == text_distance(measure, b, a)
+
+  basics.symmetric(measure, characters(a), characters(b))
+}
+
+pub proof fn text_distance_is_zero_only_if_equal(measure: EditMeasure, a: Str, b: Str) {
+  claim (text_distance(measure, a, b) == 0) == (characters(a) == characters(b))
+
+  basics.zero_if_equal(measure, characters(a), characters(b))
+}
+
+pub proof fn text_metrics_obey_the_triangle_inequality(measure: Measure, a: Str, b: Str, c: Str) {
+  require measure.is_metric
+  claim measure is not :jaro_winkler
+  claim text_distance(measure, a, c) <= text_distance(measure, a, b) + text_distance(measure, b, c)
+
+  edits = scripts.shortest(measure, characters(b), characters(c))
+  scripts.moves_at_most(measure, characters(a), characters(b), edits)
+}
+
+pub proof fn text_score_is_one_only_if_equal(measure: Measure, a: Str, b: Str) {
+  claim (text_score(measure, a, b) == 1.0) == (characters(a) == characters(b))
+
+  if measure is :jaro_winkler {
+    perfect_score.of_jaro_winkler(characters(a), characters(b))
+  } else {
+    perfect_score.of_edits(measure, characters(a), characters(b))
+  }
 }

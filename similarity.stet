@@ -11,6 +11,7 @@ import ./core/jaro
 import ./core/jaro_textbook
 import ./core/measures
 import ./core/recurrence
+import ./lemmas/relabeling
 
 // One of `:levenshtein`, `:restricted_damerau`, `:damerau` and `:jaro_winkler`. `measure.is_metric`
 // says whether its `distance` is a metric. It says nothing of scores.
@@ -72,6 +73,9 @@ pub fn score_at_least<T: Equal>(measure: Measure, a: [T], b: [T], min_score: F64
 
 // The score as it's defined, for the claims above.
 spec fn textbook_score<T: Equal + Exact>(measure: Measure, a: [T], b: [T]) -> F64 {
+  require max(a.size, b.size) <= Size.max_items()
+  claim 0.0 <= result <= 1.0
+
   if measure is :jaro_winkler { return jaro_textbook.score(a, b) }
   longer = max(a.size, b.size)
   if longer == 0 {
@@ -88,17 +92,38 @@ fn share(part: Int, whole: Size) -> F64 {
 
 // Splits a text into the characters that a person sees (Unicode's extended grapheme clusters),
 // which are what the text functions compare. Nothing is normalized, and case matters.
-pub fn characters(text: Str) -> List<Str> { unicode.graphemes(text).list() }
+pub fn characters(text: Str) -> List<Str> {
+  // This is what lets the text functions compare such a text's bytes instead.
+  claim if has_byte_characters(text) {
+    result.size == text.size and every at in 0..text.size { result[at].bytes == [text[at]] }
+  }
+
+  claim never panics
+  claim terminates
+
+  unicode.graphemes(text).list()
+}
 
 // Returns the `distance` between two texts' characters.
 pub fn text_distance(measure: EditMeasure, a: Str, b: Str) -> Size {
+  claim result == recurrence.distance(measure, characters(a), characters(b))
+  claim never panics
+  claim terminates
+
   found = text_distance_within(measure, a, b, Int.max_value())
   found else panic("replacing every character always works")
 }
 
 // Returns the `text_distance` if it's at most `max_distance`, and otherwise none.
 pub fn text_distance_within(measure: EditMeasure, a: Str, b: Str, max_distance: Int) -> Size? {
+  spec expected = recurrence.distance(measure, characters(a), characters(b))
+
+  claim if expected <= max_distance { result == expected } else { result is none }
+  claim never panics
+  claim terminates
+
   if has_byte_characters(a) and has_byte_characters(b) {
+    proof relabeling.keeps_distance(measure, a.bytes, b.bytes, characters(a), characters(b))
     return distance_within(measure, a.bytes, b.bytes, max_distance)
   }
 
@@ -107,12 +132,29 @@ pub fn text_distance_within(measure: EditMeasure, a: Str, b: Str, max_distance: 
 
 // Returns the `score` of two texts' characters.
 pub fn text_score(measure: Measure, a: Str, b: Str) -> F64 {
+  claim result == textbook_score(measure, characters(a), characters(b))
+  claim 0.0 <= result <= 1.0
+  claim never panics
+  claim terminates
+
   text_score_at_least(measure, a, b, 0.0) else panic("no score is negative")
 }
 
 // Returns the `text_score` if it's at least `min_score`, and otherwise none.
 pub fn text_score_at_least(measure: Measure, a: Str, b: Str, min_score: F64) -> F64? {
+  spec expected = textbook_score(measure, characters(a), characters(b))
+
+  claim if expected >= min_score { result == expected } else { result is none }
+  claim never panics
+  claim terminates
+
   if has_byte_characters(a) and has_byte_characters(b) {
+    proof if measure is :jaro_winkler {
+      relabeling.keeps_jaro_winkler(a.bytes, b.bytes, characters(a), characters(b))
+    } else {
+      relabeling.keeps_distance(measure, a.bytes, b.bytes, characters(a), characters(b))
+    }
+
     return score_at_least(measure, a.bytes, b.bytes, min_score)
   }
 

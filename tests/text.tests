@@ -84,3 +84,8 @@ test "long texts are measured as their characters are" (seed: u32, a: List<Piece
   start = List.filled_by(rng.below(3000), _ => u8(rng.between('a', 'z'))).utf8_lossy()
   expect_measured_by_characters(each(Measure.all), start + text_of(a), start + text_of(b))
 }
+
+test "splitting a text loses nothing" (pieces: List<Piece>, other: Text) {
+  text = text_of(pieces) + other
+  expect characters(text).join("") == text
+}

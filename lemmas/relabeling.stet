@@ -1,0 +1,102 @@
+// A measure only sees which items of one sequence equal which of the other. So it gives one answer
+// for any two pairs that agree on that, whatever their items are.
+
+import ../core/jaro_textbook {
+  Matching, can_match, matching, out_of_order, partner, prefix, same, score,
+}
+import ../core/measures { EditMeasure }
+import ../core/recurrence { Grid, cell, distance, last_in_a, last_in_b }
+
+pub spec fn agree<T: Equal + Exact, U: Equal + Exact>(a: [T], b: [T], c: [U], d: [U]) -> Bool {
+  a.size == c.size and b.size == d.size and every i in 0..a.size {
+    every j in 0..b.size { (a[i] == b[j]) == (c[i] == d[j]) }
+  }
+}
+
+pub proof fn keeps_distance<T: Equal + Exact, U: Equal + Exact>(
+  measure: EditMeasure,
+  a: [T],
+  b: [T],
+  c: [U],
+  d: [U],
+) {
+  require agree(a, b, c, d)
+  claim distance(measure, a, b) == distance(measure, c, d)
+
+  keeps_cell(Grid { measure, a, b }, Grid { measure, a: c, b: d }, a.size, b.size)
+}
+
+proof fn keeps_cell<T: Equal + Exact, U: Equal + Exact>(
+  grid: Grid<T>,
+  other: Grid<U>,
+  i: Int,
+  j: Int,
+) {
+  require grid.measure == other.measure, agree(grid.a, grid.b, other.a, other.b)
+  decreases max(i, 0) + max(j, 0)
+  claim cell(grid, i, j) == cell(other, i, j)
+
+  unfold cell(grid, i, j)
+  unfold cell(other, i, j)
+  if i > 0 and j > 0 {
+    (k, l) = (last_in_a(grid, i - 1, j - 1), last_in_b(grid, i - 1, j - 1))
+    prove k == last_in_a(other, i - 1, j - 1)
+    prove l == last_in_b(other, i - 1, j - 1)
+    keeps_cell(grid, other, i - 1, j)
+    keeps_cell(grid, other, i, j - 1)
+    keeps_cell(grid, other, i - 1, j - 1)
+    keeps_cell(grid, other, k, l)
+  }
+}
+
+pub proof fn keeps_jaro_winkler<T: Equal + Exact, U: Equal + Exact>(
+  a: [T],
+  b: [T],
+  c: [U],
+  d: [U],
+) {
+  require agree(a, b, c, d)
+  claim score(a, b) == score(c, d)
+
+  keeps_matching(a, b, c, d, a.size)
+  keeps_order(a, b, c, d, matching(a, b, a.size), b.size)
+  prove prefix(a, b, 0) == prefix(c, d, 0) by {
+    unfold prefix(a, b, 0) 5
+    unfold prefix(c, d, 0) 5
+  }
+}
+
+proof fn keeps_matching<T: Equal + Exact, U: Equal + Exact>(
+  a: [T],
+  b: [T],
+  c: [U],
+  d: [U],
+  n: Int,
+) {
+  require agree(a, b, c, d)
+  decreases max(n, 0)
+  claim matching(a, b, n) == matching(c, d, n)
+
+  unfold matching(a, b, n)
+  unfold matching(c, d, n)
+  if n > 0 {
+    keeps_matching(a, b, c, d, n - 1)
+    is_taken = matching(a, b, n - 1).is_taken
+    prove partner(a, b, is_taken, n - 1, 0) == partner(c, d, is_taken, n - 1, 0)
+  }
+}
+
+proof fn keeps_order<T: Equal + Exact, U: Equal + Exact>(
+  a: [T],
+  b: [T],
+  c: [U],
+  d: [U],
+  found: Matching,
+  n: Int,
+) {
+  require agree(a, b, c, d)
+  decreases max(n, 0)
+  claim out_of_order(a, b, found, n) == out_of_order(c, d, found, n)
+
+  if n > 0 { keeps_order(a, b, c, d, found, n - 1) }
+}
