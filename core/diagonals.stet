@@ -11,11 +11,16 @@ import ../lemmas/cells
 import ./measures { EditMeasure }
 import ./recurrence { Grid, cell, last_in_a, last_in_b, same }
 
+// These ranges are far wider than any table. They show that no sum overflows without the proofs,
+// which a user's release doesn't draw on for every type of item.
+type Row = Int where -1 <= it <= 1 << 60
+type Diagonal = Int where -(1 << 60) <= it <= 1 << 60
+
 // The last cell that a diagonal reaches with some number of edits, and the swaps that are open
 // there. An unrestricted swap may have insertions or deletions between its two items. It never
 // pays to have both, so two flags do the job of the usual table of the alphabet.
 type Reach {
-  row: Int,
+  row: Row,
   // Whether a[row + 1] equals b[column], or an item of b from which only insertions led here.
   is_next_a_seen: Bool = false,
   // Whether b[column + 1] equals a[row], or an item of a from which only deletions led here.
@@ -100,7 +105,7 @@ inline fn advance<T: Equal>(
   a: [T],
   b: [T],
   edits: ProofOnly<Int>,
-  diagonal: Int,
+  diagonal: Diagonal,
   left: Reach,
   own: Reach,
   above: Reach,
@@ -112,7 +117,7 @@ inline fn advance<T: Equal>(
   claim is_reach(grid, edits, diagonal, result)
 
   start = max(left.row, max(own.row + 1 + Int(own.can_swap), above.row + 1))
-  row = slide(a, b, start, diagonal)
+  row = slide(a, b, Row.of(start) else panic("an edit moves at most two rows on"), diagonal)
   proof {
     cells.keep_run(grid, start, row, diagonal)
     mismatch_stops(grid, edits, left, own, above, row, row + diagonal)
@@ -135,7 +140,7 @@ inline fn advance<T: Equal>(
 }
 
 // Follows a diagonal for as long as the items match, and returns the row where that ends.
-fn slide<T: Equal>(a: [T], b: [T], start: Int, diagonal: Int) -> Int {
+fn slide<T: Equal>(a: [T], b: [T], start: Row, diagonal: Diagonal) -> Row {
   proved require -a.size - b.size <= diagonal <= a.size + b.size, 0 <= start <= 2 * a.size + b.size
   claim start <= result <= max(start, a.size)
   claim every row in start..result { is_match(a, b, row, row + diagonal) }

@@ -71,7 +71,7 @@ fn count_matches<T: Equal>(a: [T], b: [T], needed: Size) -> Counts? {
     end = min(at + window + 1, b.size)
     spec partner = textbook.partner(a, b, is_taken, at, 0)
     proof unfold textbook.matching(a, b, at + 1)
-    if free[first..end].find_where(position => b[position] == item) is some(skipped) {
+    if free[first..end].find_where(position => item == b[position]) is some(skipped) {
       prove partner == free[first + skipped]
       is_taken[free[first + skipped]] = true
       matched_in_a.push(at)

@@ -23,12 +23,21 @@ const one = 1 << 56
 // Up to this size, a product of three sizes easily fits in an Int.
 const max_short_size = 1 << 16
 
+// What `add_fractions` is given is under a product of two sizes.
+const max_numerator: i128 = i128(1) << 112
+
 // A transposition is two matches that are out of order. An odd one over isn't counted.
 pub data Counts { matches: Size, transpositions: Size }
 
+// Whether two sequences of these sizes could have these counts. This is a plain `require` below,
+// since a user's release would have to prove a `proved` one again for its own type of item.
+fn Counts.fit(self, a_size: Size, b_size: Size) -> Bool {
+  2 * @transpositions <= @matches <= min(a_size, b_size) and max(a_size, b_size) <= Size.max_items()
+}
+
 // Returns the float that's nearest to the exact score.
 pub fn of(counts: Counts, a_size: Size, b_size: Size, prefix: Prefix) -> F64 {
-  proved require are_possible(counts.matches, counts.transpositions, a_size, b_size)
+  require counts.fit(a_size, b_size)
   claim result
     == rounded(exact_score(a_size, b_size, counts.matches, counts.transpositions, prefix))
   claim never panics
@@ -64,8 +73,7 @@ fn score_without(steps: Int) -> F64 { F64(2 * (one - steps) - 1) / F64(2 * one) 
 
 // Returns scale * missing, rounded down.
 fn missing_times(scale: Int, counts: Counts, a_size: Size, b_size: Size) -> Int {
-  proved require 0 <= scale <= 10 * one, counts.matches > 0
-  proved require are_possible(counts.matches, counts.transpositions, a_size, b_size)
+  require 0 <= scale <= 10 * one, counts.matches > 0, counts.fit(a_size, b_size)
   claim result == scaled_missing(scale, a_size, b_size, counts.matches, counts.transpositions)
   claim never panics
 
@@ -89,7 +97,7 @@ fn missing_times(scale: Int, counts: Counts, a_size: Size, b_size: Size) -> Int 
 
 // Returns x / a + y / b, rounded down.
 fn add_fractions(x: i128, a: Size, y: i128, b: Size) -> i128 {
-  proved require 0 <= x < 1 << 112, 0 <= y < 1 << 112, a > 0, b > 0
+  require 0 <= x < max_numerator, 0 <= y < max_numerator, a > 0, b > 0
   claim result == (x * b + y * a) / (a * b)
   claim never panics
 
