@@ -12,7 +12,7 @@ pub fn score_at_least<T: Equal>(a: [T], b: [T], min_score: F64) -> F64? {
   claim if expected >= min_score { result == expected } else { result is none }
 
   prefix = a.first_items(max_prefix).common_prefix(b).size
-  prove prefix == textbook.prefix(a, b, 0) by { unfold textbook.prefix(a, b, 0) 5 }
+  prove prefix == textbook.prefix(a, b, 0)
 
   spec matches = textbook.matches(a, b)
   spec transpositions = textbook.transpositions(a, b)

@@ -53,10 +53,10 @@ proof fn steps_of(a: Int, b: Int, m: Int, t: Int, prefix: Prefix) {
   quotient_bound(10 * one * missing, whole, 9 * one)
   exact = exact_score(a, b, m, t, prefix)
   if 10 * missing < 9 * whole {
+    // Jaro's score is over 0.7, so this is the textbook's fraction with the bonus.
     prove exact.bottom == 30 * whole and exact.bottom - exact.top == tenths * missing
     divides_in_turn(tenths * one * missing, whole, 30, 1)
   } else {
-    prove exact.bottom == 3 * whole and exact.bottom - exact.top == missing
     divides_in_turn(one * missing, whole, 3, 10)
   }
 }
@@ -67,9 +67,6 @@ proof fn divides_in_turn(n: Int, first: Int, second: Int, factor: Int) {
 
   quotient = n / (second * first)
   quotient_bound(factor * n, first, quotient * factor * second)
-  quotient_bound(factor * n, first, (quotient + 1) * factor * second)
-  rest = factor * n / first - quotient * factor * second
-  division_is_unique(factor * n / first, factor * second, quotient, rest)
 }
 
 // No pair with at most `most` matches scores over the bound.
@@ -106,9 +103,7 @@ proof fn estimate_is_low(tenths: Int, most: Int, a: Int, b: Int, m: Int, t: Int)
 
   prove (a - most) * (one / a) * a <= (a - m) * one
   prove (b - most) * (one / b) * b <= (b - m) * one
-  prove low * (a * b) <= one * ((a - m) * b + (b - m) * a)
   prove low * (a * b * m) <= one * missing_top(a, b, m, t)
-  is_in_range(tenths * one, a, b, m, t)
   quotient_bound(tenths * one * missing_top(a, b, m, t), a * b * m, tenths * low)
 }
 
@@ -134,8 +129,6 @@ pub proof fn is_one_only_if_perfect(a: Int, b: Int, m: Int, t: Int, prefix: Pref
 proof fn one_flaw_counts(a: Int, b: Int, m: Int, t: Int) {
   require are_possible(m, t, a, b), m > 0, m < a or m < b or t > 0
   claim Size.max_items() * missing_top(a, b, m, t) >= a * b * m
-
-  prove (a - m) * b * m >= 0 and (b - m) * a * m >= 0 and t * a * b >= 0
 
   if m < a {
     prove missing_top(a, b, m, t) >= b * m and Size.max_items() * (b * m) >= a * b * m

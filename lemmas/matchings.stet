@@ -1,14 +1,13 @@
 // How many matches Jaro-Winkler can find.
 
 import ../core/jaro_score
-import ../core/jaro_textbook { matches, matching, out_of_order, transpositions, window }
+import ../core/jaro_textbook { matches, matching, transpositions, window }
 
 pub proof fn are_possible<T: Equal + Exact>(a: [T], b: [T]) {
   require max(a.size, b.size) <= Size.max_items()
   claim jaro_score.are_possible(matches(a, b), transpositions(a, b), a.size, b.size)
 
   one_partner_each(a, b, a.size)
-  only_matches_differ(a, b, b.size)
 }
 
 pub proof fn one_partner_each<T: Equal + Exact>(a: [T], b: [T], n: Int) {
@@ -19,19 +18,7 @@ pub proof fn one_partner_each<T: Equal + Exact>(a: [T], b: [T], n: Int) {
 
   claim found.in_a.size == found.is_taken.count(taken => taken) <= n
 
-  unfold matching(a, b, n)
   if n > 0 { one_partner_each(a, b, n - 1) }
-}
-
-proof fn only_matches_differ<T: Equal + Exact>(a: [T], b: [T], n: Int) {
-  spec found = matching(a, b, a.size)
-
-  require 0 <= n <= b.size
-  decreases n
-
-  claim out_of_order(a, b, found, n) <= found.is_taken[..n].count(taken => taken)
-
-  if n > 0 { only_matches_differ(a, b, n - 1) }
 }
 
 // Each match after a[..at] uses up an item of a, and one of the positions of b that are still free
@@ -59,10 +46,7 @@ proof fn later_matches<T: Equal + Exact>(a: [T], b: [T], at: Int, n: Int, start:
   claim after.in_a.size - before.in_a.size
     == count_free(before.is_taken[start..]) - count_free(after.is_taken[start..])
 
-  if at < n {
-    unfold matching(a, b, n)
-    later_matches(a, b, at, n - 1, start)
-  }
+  if at < n { later_matches(a, b, at, n - 1, start) }
 }
 
 spec fn count_free(is_taken: [Bool]) -> Int { is_taken.count(taken => not taken) }
@@ -72,8 +56,5 @@ proof fn lists_them_all(is_taken: [Bool], start: Int, end: Int, free: [Int]) {
   decreases end
   claim count_free(is_taken[start..end]) <= free.count(j => j < end)
 
-  if start < end {
-    lists_them_all(is_taken, start, end - 1, free)
-    prove free.count(j => j < end) == free.count(j => j < end - 1) + free.count(j => j == end - 1)
-  }
+  if start < end { lists_them_all(is_taken, start, end - 1, free) }
 }

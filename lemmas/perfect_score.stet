@@ -64,12 +64,7 @@ proof fn items_match_themselves<T: Equal + Exact>(a: [T], b: [T], n: Int) {
 
   claim found.in_a.size == n and every j in 0..b.size { found.is_taken[j] == (j < n) }
 
-  unfold matching(a, b, n)
-  if n > 0 {
-    items_match_themselves(a, b, n - 1)
-    prove jaro_textbook.can_match(a, b, matching(a, b, n - 1).is_taken, n - 1, n - 1)
-    prove partner(a, b, matching(a, b, n - 1).is_taken, n - 1, 0) == n - 1
-  }
+  if n > 0 { items_match_themselves(a, b, n - 1) }
 }
 
 proof fn all_match<T: Equal + Exact>(a: [T], b: [T], n: Int) {
@@ -80,7 +75,6 @@ proof fn all_match<T: Equal + Exact>(a: [T], b: [T], n: Int) {
 
   claim every i in 0..n { found.in_a[i] == i }
 
-  unfold matching(a, b, n)
   if n > 0 {
     matchings.one_partner_each(a, b, n - 1)
     all_match(a, b, n - 1)
@@ -127,7 +121,6 @@ proof fn same_items<T: Equal + Exact>(a: [T], b: [T], n: Int, item: T) {
 
   claim a[..n].count(each => each == item) == count_taken(b, found.is_taken, item, b.size)
 
-  unfold matching(a, b, n)
   if n > 0 {
     before = matching(a, b, n - 1).is_taken
     matchings.one_partner_each(a, b, n - 1)

@@ -1,9 +1,7 @@
 // A measure only sees which items of one sequence equal which of the other. So it gives one answer
 // for any two pairs that agree on that, whatever their items are.
 
-import ../core/jaro_textbook {
-  Matching, can_match, matching, out_of_order, partner, prefix, same, score,
-}
+import ../core/jaro_textbook { Matching, matching, out_of_order, prefix, score }
 import ../core/measures { EditMeasure }
 import ../core/recurrence { Grid, cell, distance, last_in_a, last_in_b }
 
@@ -36,12 +34,9 @@ proof fn keeps_cell<T: Equal + Exact, U: Equal + Exact>(
   decreases max(i, 0) + max(j, 0)
   claim cell(grid, i, j) == cell(other, i, j)
 
-  unfold cell(grid, i, j)
   unfold cell(other, i, j)
   if i > 0 and j > 0 {
     (k, l) = (last_in_a(grid, i - 1, j - 1), last_in_b(grid, i - 1, j - 1))
-    prove k == last_in_a(other, i - 1, j - 1)
-    prove l == last_in_b(other, i - 1, j - 1)
     keeps_cell(grid, other, i - 1, j)
     keeps_cell(grid, other, i, j - 1)
     keeps_cell(grid, other, i - 1, j - 1)
@@ -60,10 +55,7 @@ pub proof fn keeps_jaro_winkler<T: Equal + Exact, U: Equal + Exact>(
 
   keeps_matching(a, b, c, d, a.size)
   keeps_order(a, b, c, d, matching(a, b, a.size), b.size)
-  prove prefix(a, b, 0) == prefix(c, d, 0) by {
-    unfold prefix(a, b, 0) 5
-    unfold prefix(c, d, 0) 5
-  }
+  prove prefix(a, b, 0) == prefix(c, d, 0)
 }
 
 proof fn keeps_matching<T: Equal + Exact, U: Equal + Exact>(
@@ -77,13 +69,7 @@ proof fn keeps_matching<T: Equal + Exact, U: Equal + Exact>(
   decreases max(n, 0)
   claim matching(a, b, n) == matching(c, d, n)
 
-  unfold matching(a, b, n)
-  unfold matching(c, d, n)
-  if n > 0 {
-    keeps_matching(a, b, c, d, n - 1)
-    is_taken = matching(a, b, n - 1).is_taken
-    prove partner(a, b, is_taken, n - 1, 0) == partner(c, d, is_taken, n - 1, 0)
-  }
+  if n > 0 { keeps_matching(a, b, c, d, n - 1) }
 }
 
 proof fn keeps_order<T: Equal + Exact, U: Equal + Exact>(
