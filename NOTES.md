@@ -9,10 +9,11 @@
 2. A cut-off never changes an answer that lies within range, and every other pair is reported as out of range.
 3. A measure that says it's a metric is one: its distance is symmetric, is zero only for equal sequences, and obeys the triangle inequality. Levenshtein and unrestricted Damerau say so, and the other two don't.
 4. A score lies between 0 and 1, and is 1 only for equal sequences.
-5. No pair takes longer than the product of its lengths calls for, and no sequence or cut-off crashes a call.
+5. No pair takes longer than the product of its lengths calls for, a cut-off gives up early on a distant pair, and no sequence or cut-off crashes a call.
 
 ## Other rules
 - Any number is a valid cut-off. Every pair is out of range of a negative `max_distance`, and of a `min_score` that's over 1 or NaN.
 - Jaro-Winkler matches items that are at most half the longer length (rounded down) less 1 apart, or at the same position. It halves the matches that are out of order, and rounds that down, as Winkler's own code does.
+- A Jaro-Winkler score is the float nearest to its exact fraction, at any length. So a Jaro score of exactly 0.7 earns no bonus, and a score of exactly 0.8 meets a cut-off of 0.8.
 - CR LF is one character.
 - Asking for Jaro-Winkler's distance is a caller's mistake. The checker reports it where the measure is written out, and otherwise the call panics.

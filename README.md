@@ -49,7 +49,7 @@ Each takes a measure and then the two sequences. Put `text_` before its name to 
 - **Items** have to equal themselves for a metric's laws to hold, which a float that's NaN doesn't.
 
 ## Speed
-The worst case grows with the product of the lengths, and memory with their sum. An edit distance takes at most about the longer length times the distance or the cut-off, whichever is less. On one core, for the three edit measures:
+The worst case grows with the product of the lengths, and memory with their sum. An edit distance takes at most about the longer length times the distance or the cut-off, whichever is less. A text is always read to its end first, whatever the cut-off. On one core, for the three edit measures:
 
 | Pair | Time |
 |-|-|
@@ -59,17 +59,22 @@ The worst case grows with the product of the lengths, and memory with their sum.
 | 20,000 unrelated items each, with no cut-off | 0.7 to 1.2 s |
 
 ## What's proved
-For `distance`, `distance_within`, `score` and `score_at_least`:
-- Each edit distance is the one that its textbook recurrence defines (core/recurrence.stet). For Levenshtein and unrestricted Damerau, that many edits are enough and no fewer will do.
-- Under those three measures, a cut-off never changes a distance or a score that's in range, and every other pair gives none. The score follows the formula above.
+For all eight calls, where a `text_` call measures the lists that `characters` gives:
+- Each edit distance is the one that its textbook recurrence defines (core/recurrence.stet), and its score follows the formula above. For Levenshtein and unrestricted Damerau, that many edits are enough and no fewer will do.
+- Jaro-Winkler finds the textbook's matches, transpositions and prefix (core/jaro_textbook.stet). Its score is their exact fraction, taken to within 2⁻⁵⁷ and then rounded to a float, and the exact fraction decides the threshold of 0.7.
+- Under all four measures, a cut-off never changes a distance or a score that's in range, and every other pair gives none.
+- A score lies between 0 and 1, and is 1 exactly when the sequences are equal.
 - Every measure that says it's a metric is symmetric, is zero only for equal sequences and obeys the triangle inequality.
-- Under all four measures, no score under the cut-off is returned.
-- `distance`, `distance_within` and `score_at_least` always return, given enough memory. `score` adds one check on every call, that the score isn't negative.
+- The shortcut that compares ASCII text by its bytes changes no answer.
+- Every call returns, given enough memory.
 
-The laws are in proved.stet, and are checked for items that are Ints.
+The laws are in proved.stet. They're checked for items that are Ints, and all but "fewest edits" for a text's characters too. The proofs take the claims of Stet's own libraries as given.
 
 ## What's only tested
-- Jaro-Winkler's scores, and that its cut-off loses no pair in range. They're compared with published values, and with a plain version on all short words and on generated ones.
-- The `text_` calls' splitting of text into characters, and their shortcut for ASCII.
+- That `characters` splits other text where a person would, and loses none of it. So two texts at distance 0, or with a score of 1, are proved to have equal characters, and only tested to be `==`.
+- That the textbook definitions are written down rightly. The calls are compared with published values, and with plain versions on all short words and on generated ones.
+- That Jaro-Winkler's score is the very nearest float to its fraction. It's compared with big integers on pairs of over 100,000 items, and on counts up to the largest size that a list can have.
+- That Jaro-Winkler gives the same score with its sequences exchanged.
 - That restricted Damerau and Jaro-Winkler break the triangle inequality, by an example of each.
-- Running time, on sequences of a million items (test/large.stet).
+- Running time, and that a cut-off stops early, on lists and texts of a million items (test/large.stet).
+- That a program can be released with items such as Sets and Maps (test/release.sh).
