@@ -9,15 +9,33 @@ cd "$program"
 mkdir src
 cp "$package/package.stet" .
 cat > src/main.stet <<'END'
+must not panic
+
 import local/similarity
+
+type Note { pitch: F64 }
+
+Note is Equal {
+  fn equals(self, other: Note) -> Bool { (@pitch - other.pitch).abs() < 0.5 }
+}
 
 fn main() {
   (one, two) = (Map.of_pairs([("wren", 1)]), Map.of_pairs([("wren", 2)]))
   Console.print("{similarity.score(:jaro_winkler, [one, two], [one, two])}")
   Console.print("{similarity.distance(:damerau, [Set.of([1, 5])], [Set.of([5, 1]), Set.of([2])])}")
+
+  contours: List<List<F64>> = [[2.0, 3.5], [4.0]]
+  Console.print("{similarity.distance(:levenshtein, contours, contours[1..])}")
+  Console.print("{similarity.distance(:levenshtein, [Note { pitch: 1.0 }], [Note { pitch: 1.2 }])}")
+
+  words: List<Text> = ["to", "be"]
+  Console.print("{similarity.score(:levenshtein, words, words[1..])}")
 }
 END
 stet add "$package" local/similarity
 stet release
 test "$(out/main)" = "1
-1"
+1
+1
+0
+0.5"
