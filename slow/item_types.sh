@@ -1,0 +1,83 @@
+#!/bin/sh
+# Releases a program for each kind of item that `==` can compare, which test/release.sh only samples.
+# Each must be released, and give the same answers. It takes some minutes, so run it by hand from the
+# package's top, after any change to generic code or its proofs.
+set -e
+package=$PWD
+program=$(mktemp -d)
+trap 'rm -rf "$program"' EXIT
+cd "$program"
+mkdir src
+cp "$package/package.stet" .
+stet add "$package" local/similarity > /dev/null 2>&1
+
+expected="0.5 0
+0.75 0.75
+0.75 0.75
+0.9166666666666666 0.9166666666666666
+1 true"
+status=0
+must="must not panic"
+
+# Takes the items' type, two items that differ, and any declarations that they need.
+check() {
+  cat > src/main.stet <<END
+$must
+
+import local/similarity { Measure }
+
+$4
+
+fn main() {
+  a: List<$1> = [$2, $3, $2, $2]
+  b: List<$1> = [$3, $2, $2, $2]
+  for measure in Measure.all {
+    high = similarity.score_at_least(measure, a, b, 0.6) else 0.0
+    Console.print("{similarity.score(measure, a, b)} {high}")
+  }
+
+  is_far = similarity.distance_within(:levenshtein, a, b, 1) is none
+  Console.print("{similarity.distance(:damerau, a, b)} {is_far}")
+}
+END
+  if stet release > log 2>&1 && test "$(out/main)" = "$expected"; then
+    echo "passed: $1"
+  else
+    echo "FAILED: $1"
+    tail -n 1 log
+    status=1
+  fi
+}
+
+check 'Int' '1' '2'
+check 'Text' '"a"' '"b"'
+
+# Equal values of these needn't be identical, so a proof has to call their `==`.
+check 'F64' '1.0' '2.0'
+check 'Set<Int>' 'Set.of([1])' 'Set.of([2])'
+check 'Map<Int, F64>' 'Map.of_pairs([(1, 1.0)])' 'Map.of_pairs([(2, 1.0)])'
+
+# Each way of holding such a value.
+check 'List<F64>' '[1.0]' '[2.0, 3.0]'
+check 'List<Set<Int>>' '[Set.of([1])]' '[Set.of([2])]'
+check '[F32; 2]' '[1.0, 2.0]' '[2.0, 3.0]'
+check 'List<F64>?' 'none' '[1.0]'
+check '(Int, List<F64>)' '(1, [1.0])' '(2, [1.0])'
+check 'Frozen<F64>' 'Frozen.of(1.0)' 'Frozen.of(2.0)'
+check 'Call' 'Call { contour: [1.0] }' 'Call { contour: [2.0] }' 'data Call { contour: List<F32> }'
+check 'Sound' ':rest' ':glide([1.0])' 'type Sound = rest | glide(List<F64>)'
+
+# Types with a test of their own, one of which isn't even transitive.
+check 'Note' 'Note { pitch: 1.0 }' 'Note { pitch: 2.0 }' 'type Note { pitch: F64 }
+Note is Equal { fn equals(self, other: Note) -> Bool { (@pitch - other.pitch).abs() < 0.5 } }'
+check 'Word' 'Word { text: "a" }' 'Word { text: "b" }' 'type Word { text: Text }
+Word is Equal { fn equals(self, other: Word) -> Bool { @text.equals_no_case_ascii(other.text) } }'
+
+# Comparing two of these may itself panic, by running out of stack or by overflow.
+must="must only panic explicitly"
+check 'Tree' ':leaf(1.0)' ':node([:leaf(1.0)])' 'type Tree = leaf(F64) | node(List<Tree>)'
+must=""
+check 'Beat' 'Beat { at: 1 }' 'Beat { at: 9 }' 'type Beat { at: Int }
+Beat is Equal { fn equals(self, other: Beat) -> Bool { (@at - other.at).abs() < 2 } }'
+
+exit $status
