@@ -71,7 +71,7 @@ pub proof fn that_many_edits_are_enough<T: Equal>(measure: EditMeasure, a: [T], 
 
 // The edits may make a list too large for code, so this speaks of the recurrence, which `distance`
 // claims to equal.
-pub proof fn fewer_edits_are_not<T: Equal + Exact>(measure: EditMeasure, a: [T], edits: [Edit<T>]) {
+pub proof fn fewer_edits_are_not<T: Equal>(measure: EditMeasure, a: [T], edits: [Edit<T>]) {
   require measure is :levenshtein | :damerau
   claim edits.size >= recurrence.distance(measure, a, after_edits(measure, a, edits))
 

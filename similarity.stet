@@ -72,7 +72,7 @@ pub fn score_at_least<T: Equal>(measure: Measure, a: [T], b: [T], min_score: F64
 }
 
 // The score as it's defined, for the claims above.
-spec fn textbook_score<T: Equal + Exact>(measure: Measure, a: [T], b: [T]) -> F64 {
+spec fn textbook_score<T: Equal>(measure: Measure, a: [T], b: [T]) -> F64 {
   require max(a.size, b.size) <= Size.max_items()
   claim 0.0 <= result <= 1.0
 

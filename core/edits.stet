@@ -3,10 +3,10 @@
 import ./measures { EditMeasure }
 
 // Each case holds a position, and a swap's is the first of the two.
-pub spec type Edit<T: Exact> = insert(Int, T) | delete(Int) | replace(Int, T) | swap(Int)
+pub spec type Edit<T> = insert(Int, T) | delete(Int) | replace(Int, T) | swap(Int)
 
 // An edit does nothing if it's out of range, or if the measure doesn't have it.
-pub spec fn after_edit<T: Exact>(measure: EditMeasure, items: [T], change: Edit<T>) -> [T] {
+pub spec fn after_edit<T>(measure: EditMeasure, items: [T], change: Edit<T>) -> [T] {
   match change {
     :insert(at, item) if 0 <= at <= items.size => items[..at] + [item] + items[at..]
     :delete(at) if 0 <= at < items.size => items[..at] + items[at + 1..]
@@ -19,7 +19,7 @@ pub spec fn after_edit<T: Exact>(measure: EditMeasure, items: [T], change: Edit<
 }
 
 // Makes the edits one after another.
-pub spec fn after_edits<T: Exact>(measure: EditMeasure, items: [T], edits: [Edit<T>]) -> [T] {
+pub spec fn after_edits<T>(measure: EditMeasure, items: [T], edits: [Edit<T>]) -> [T] {
   if edits.size == 0 { return items }
   after_edit(measure, after_edits(measure, items, edits[..edits.size - 1]), edits[edits.size - 1])
 }

@@ -3,19 +3,19 @@
 pub spec data Fraction { top: Int, bottom: Int }
 
 // The score of two sequences.
-pub spec fn score<T: Equal + Exact>(a: [T], b: [T]) -> F64 {
+pub spec fn score<T: Equal>(a: [T], b: [T]) -> F64 {
   rounded(exact_score(a.size, b.size, matches(a, b), transpositions(a, b), prefix(a, b, 0)))
 }
 
-pub spec fn matches<T: Equal + Exact>(a: [T], b: [T]) -> Int { matching(a, b, a.size).in_a.size }
+pub spec fn matches<T: Equal>(a: [T], b: [T]) -> Int { matching(a, b, a.size).in_a.size }
 
 // Half the matches that are out of order, rounded down.
-pub spec fn transpositions<T: Equal + Exact>(a: [T], b: [T]) -> Int {
+pub spec fn transpositions<T: Equal>(a: [T], b: [T]) -> Int {
   out_of_order(a, b, matching(a, b, a.size), b.size) / 2
 }
 
 // Where the common prefix ends, looking from `at` on, or 4 if it's longer.
-pub spec fn prefix<T: Equal + Exact>(a: [T], b: [T], at: Int) -> Int {
+pub spec fn prefix<T: Equal>(a: [T], b: [T], at: Int) -> Int {
   decreases max(4 - at, 0)
   claim at <= result <= max(at, 4)
 
@@ -26,7 +26,7 @@ pub spec fn prefix<T: Equal + Exact>(a: [T], b: [T], at: Int) -> Int {
 pub spec data Matching { in_a: List<Int>, is_taken: List<Bool> }
 
 // Gives each of the first n items of a its partner in turn, if it has one.
-pub spec fn matching<T: Equal + Exact>(a: [T], b: [T], n: Int) -> Matching {
+pub spec fn matching<T: Equal>(a: [T], b: [T], n: Int) -> Matching {
   opaque
 
   claim result.is_taken.size == b.size
@@ -39,7 +39,7 @@ pub spec fn matching<T: Equal + Exact>(a: [T], b: [T], n: Int) -> Matching {
 }
 
 // The first position of b, from j on, that a[i] can be matched with, or else b.size.
-pub spec fn partner<T: Equal + Exact>(a: [T], b: [T], is_taken: [Bool], i: Int, j: Int) -> Int {
+pub spec fn partner<T: Equal>(a: [T], b: [T], is_taken: [Bool], i: Int, j: Int) -> Int {
   require j >= 0
   decreases max(b.size - j, 0)
   claim result == b.size or (j <= result < b.size and can_match(a, b, is_taken, i, result))
@@ -49,7 +49,7 @@ pub spec fn partner<T: Equal + Exact>(a: [T], b: [T], is_taken: [Bool], i: Int, 
   if can_match(a, b, is_taken, i, j) { j } else { partner(a, b, is_taken, i, j + 1) }
 }
 
-pub spec fn can_match<T: Equal + Exact>(a: [T], b: [T], is_taken: [Bool], i: Int, j: Int) -> Bool {
+pub spec fn can_match<T: Equal>(a: [T], b: [T], is_taken: [Bool], i: Int, j: Int) -> Bool {
   is_near = i - window(a.size, b.size) <= j <= i + window(a.size, b.size)
   is_near and same(a, b, i, j) and j < is_taken.size and not is_taken[j]
 }
@@ -58,7 +58,7 @@ pub spec fn can_match<T: Equal + Exact>(a: [T], b: [T], is_taken: [Bool], i: Int
 pub spec fn window(a_size: Int, b_size: Int) -> Int { max(max(a_size, b_size) / 2 - 1, 0) }
 
 // Lines up the matched items of a with those of b[..n], and counts the pairs that differ.
-pub spec fn out_of_order<T: Equal + Exact>(a: [T], b: [T], found: Matching, n: Int) -> Int {
+pub spec fn out_of_order<T: Equal>(a: [T], b: [T], found: Matching, n: Int) -> Int {
   claim result >= 0
 
   if n <= 0 or n > found.is_taken.size { return 0 }
@@ -67,7 +67,7 @@ pub spec fn out_of_order<T: Equal + Exact>(a: [T], b: [T], found: Matching, n: I
   out_of_order(a, b, found, n - 1) + if differs { 1 } else { 0 }
 }
 
-pub spec fn same<T: Equal + Exact>(a: [T], b: [T], i: Int, j: Int) -> Bool {
+pub spec fn same<T: Equal>(a: [T], b: [T], i: Int, j: Int) -> Bool {
   0 <= i < a.size and 0 <= j < b.size and a[i] == b[j]
 }
 

@@ -3,7 +3,7 @@
 part of diagonals
 
 // Whether `reach` is right for this diagonal and this many edits.
-spec fn is_reach<T: Equal + Exact>(grid: Grid<T>, edits: Int, diagonal: Int, reach: Reach) -> Bool {
+spec fn is_reach<T: Equal>(grid: Grid<T>, edits: Int, diagonal: Int, reach: Reach) -> Bool {
   opaque
 
   if diagonal < -edits or diagonal > edits { return reach == unreached }
@@ -11,11 +11,11 @@ spec fn is_reach<T: Equal + Exact>(grid: Grid<T>, edits: Int, diagonal: Int, rea
     and has_right_flags(grid, edits, reach.row + diagonal, reach)
 }
 
-spec fn is_furthest<T: Equal + Exact>(grid: Grid<T>, edits: Int, i: Int, j: Int) -> Bool {
+spec fn is_furthest<T: Equal>(grid: Grid<T>, edits: Int, i: Int, j: Int) -> Bool {
   0 <= i <= grid.a.size + edits and 0 <= j and cell(grid, i, j) <= edits < cell(grid, i + 1, j + 1)
 }
 
-spec fn has_right_flags<T: Equal + Exact>(grid: Grid<T>, edits: Int, j: Int, reach: Reach) -> Bool {
+spec fn has_right_flags<T: Equal>(grid: Grid<T>, edits: Int, j: Int, reach: Reach) -> Bool {
   i = reach.row
   if grid.measure is :levenshtein { return not reach.can_swap }
   if grid.measure is :restricted_damerau {
@@ -29,18 +29,18 @@ spec fn has_right_flags<T: Equal + Exact>(grid: Grid<T>, edits: Int, j: Int, rea
         or (reach.is_next_b_seen and same(grid, i + 1, j)))
 }
 
-spec fn sees_next_a<T: Equal + Exact>(grid: Grid<T>, edits: Int, i: Int, j: Int) -> Bool {
+spec fn sees_next_a<T: Equal>(grid: Grid<T>, edits: Int, i: Int, j: Int) -> Bool {
   l = last_in_b(grid, i + 1, j + 1)
   l >= 0 and cell(grid, i, l) + (j - l) <= edits
 }
 
-spec fn sees_next_b<T: Equal + Exact>(grid: Grid<T>, edits: Int, i: Int, j: Int) -> Bool {
+spec fn sees_next_b<T: Equal>(grid: Grid<T>, edits: Int, i: Int, j: Int) -> Bool {
   k = last_in_a(grid, i + 1, j + 1)
   k >= 0 and cell(grid, k, j) + (i - k) <= edits
 }
 
 // A reach divides its diagonal into the cells that so many edits get to, and the rest.
-proof fn divides<T: Equal + Exact>(grid: Grid<T>, edits: Int, reach: Reach, i: Int, j: Int) {
+proof fn divides<T: Equal>(grid: Grid<T>, edits: Int, reach: Reach, i: Int, j: Int) {
   require is_reach(grid, edits, j - i, reach)
   claim if i >= 0 and j >= 0 { (cell(grid, i, j) <= edits) == (i <= reach.row) }
 
@@ -48,7 +48,7 @@ proof fn divides<T: Equal + Exact>(grid: Grid<T>, edits: Int, reach: Reach, i: I
 }
 
 // Whether these are the last round's reaches of a diagonal and its neighbors.
-spec fn are_last_reaches<T: Equal + Exact>(
+spec fn are_last_reaches<T: Equal>(
   grid: Grid<T>,
   edits: Int,
   diagonal: Int,
@@ -67,7 +67,7 @@ spec fn start_of(left: Reach, own: Reach, above: Reach) -> Int {
 }
 
 // No step leads past a mismatch at or after that row.
-proof fn mismatch_stops<T: Equal + Exact>(
+proof fn mismatch_stops<T: Equal>(
   grid: Grid<T>,
   edits: Int,
   left: Reach,
@@ -94,7 +94,7 @@ proof fn mismatch_stops<T: Equal + Exact>(
 }
 
 // An open swap is either new here, or came with the neighbor's insertion or deletion.
-proof fn flags_carry<T: Equal + Exact>(
+proof fn flags_carry<T: Equal>(
   grid: Grid<T>,
   edits: Int,
   left: Reach,

@@ -1,18 +1,21 @@
 // The edit distances as textbooks define them. This is only for claims, and is never compiled.
+//
+// No spec or lemma in the package bounds its items by `Exact`. An exact item could be a list that's
+// too large for `==`, and then nothing could be proved of items such as lists of floats.
 
 import ./measures { EditMeasure }
 
 // The distance from `a` to `b`.
-pub spec fn distance<T: Equal + Exact>(measure: EditMeasure, a: [T], b: [T]) -> Int {
+pub spec fn distance<T: Equal>(measure: EditMeasure, a: [T], b: [T]) -> Int {
   cell(Grid { measure, a, b }, a.size, b.size)
 }
 
 // The table of distances between the prefixes of two sequences.
-pub spec data Grid<T: Exact> { measure: EditMeasure, a: List<T>, b: List<T> }
+pub spec data Grid<T> { measure: EditMeasure, a: List<T>, b: List<T> }
 
 // The distance from a[..i] to b[..j], by Lowrance and Wagner's recurrence. It goes on past the ends
 // of the sequences, as if they had more items that match nothing.
-pub spec fn cell<T: Equal + Exact>(grid: Grid<T>, i: Int, j: Int) -> Int {
+pub spec fn cell<T: Equal>(grid: Grid<T>, i: Int, j: Int) -> Int {
   opaque
 
   decreases max(i, 0) + max(j, 0)
@@ -31,7 +34,7 @@ pub spec fn cell<T: Equal + Exact>(grid: Grid<T>, i: Int, j: Int) -> Int {
 }
 
 // Whether the measure lets a[k..i] become b[l..j] by swapping its first and last items.
-pub spec fn is_swap<T: Equal + Exact>(grid: Grid<T>, k: Int, l: Int, i: Int, j: Int) -> Bool {
+pub spec fn is_swap<T: Equal>(grid: Grid<T>, k: Int, l: Int, i: Int, j: Int) -> Bool {
   k + 2 <= i
     and l + 2 <= j
     and same(grid, k, j - 1)
@@ -43,12 +46,12 @@ pub spec fn is_swap<T: Equal + Exact>(grid: Grid<T>, k: Int, l: Int, i: Int, j: 
 // The items between the two are deleted, then the two are swapped, and then b's are inserted.
 pub spec fn swap_cost(k: Int, l: Int, i: Int, j: Int) -> Int { (i - k - 2) + 1 + (j - l - 2) }
 
-pub spec fn same<T: Equal + Exact>(grid: Grid<T>, i: Int, j: Int) -> Bool {
+pub spec fn same<T: Equal>(grid: Grid<T>, i: Int, j: Int) -> Bool {
   0 <= i < grid.a.size and 0 <= j < grid.b.size and grid.a[i] == grid.b[j]
 }
 
 // The last position before i where a has b[j], or else -1.
-pub spec fn last_in_a<T: Equal + Exact>(grid: Grid<T>, i: Int, j: Int) -> Int {
+pub spec fn last_in_a<T: Equal>(grid: Grid<T>, i: Int, j: Int) -> Int {
   claim result == -1 or (result < i and same(grid, result, j))
   claim every later in result + 1..i { not same(grid, later, j) }
 
@@ -57,7 +60,7 @@ pub spec fn last_in_a<T: Equal + Exact>(grid: Grid<T>, i: Int, j: Int) -> Int {
 }
 
 // The last position before j where b has a[i], or else -1.
-pub spec fn last_in_b<T: Equal + Exact>(grid: Grid<T>, i: Int, j: Int) -> Int {
+pub spec fn last_in_b<T: Equal>(grid: Grid<T>, i: Int, j: Int) -> Int {
   claim result == -1 or (result < j and same(grid, i, result))
   claim every later in result + 1..j { not same(grid, i, later) }
 

@@ -4,7 +4,7 @@ import ../core/measures { EditMeasure }
 import ../core/recurrence { Grid, cell, distance, same }
 import ./cells
 
-pub proof fn symmetric<T: Equal + Exact>(measure: EditMeasure, a: [T], b: [T]) {
+pub proof fn symmetric<T: Equal>(measure: EditMeasure, a: [T], b: [T]) {
   claim distance(measure, a, b) == distance(measure, b, a)
 
   (forward, backward) = (Grid { measure, a, b }, Grid { measure, a: b, b: a })
@@ -13,7 +13,7 @@ pub proof fn symmetric<T: Equal + Exact>(measure: EditMeasure, a: [T], b: [T]) {
 }
 
 // Each step has a mirror image that costs the same.
-proof fn mirror<T: Equal + Exact>(grid: Grid<T>, mirrored: Grid<T>, i: Int, j: Int) {
+proof fn mirror<T: Equal>(grid: Grid<T>, mirrored: Grid<T>, i: Int, j: Int) {
   require identical(mirrored, Grid { ..grid, a: grid.b, b: grid.a }), i >= 0, j >= 0
   decreases i + j
   claim cell(mirrored, j, i) <= cell(grid, i, j)
@@ -27,7 +27,7 @@ proof fn mirror<T: Equal + Exact>(grid: Grid<T>, mirrored: Grid<T>, i: Int, j: I
   }
 }
 
-pub proof fn zero_if_equal<T: Equal + Exact>(measure: EditMeasure, a: [T], b: [T]) {
+pub proof fn zero_if_equal<T: Equal>(measure: EditMeasure, a: [T], b: [T]) {
   claim (distance(measure, a, b) == 0) == (a == b)
 
   grid = Grid { measure, a, b }
@@ -39,7 +39,7 @@ pub proof fn zero_if_equal<T: Equal + Exact>(measure: EditMeasure, a: [T], b: [T
   }
 }
 
-proof fn only_matches_are_free<T: Equal + Exact>(grid: Grid<T>, size: Int) {
+proof fn only_matches_are_free<T: Equal>(grid: Grid<T>, size: Int) {
   require size >= 0, cell(grid, size, size) == 0
   decreases size
   claim every at in 0..size { same(grid, at, at) }

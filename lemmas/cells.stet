@@ -3,13 +3,13 @@
 import ../core/recurrence { Grid, cell, is_swap, last_in_a, last_in_b, same, swap_cost }
 
 // The first row and the first column count the other sequence's items.
-pub proof fn edge<T: Equal + Exact>(grid: Grid<T>, i: Int, j: Int) {
+pub proof fn edge<T: Equal>(grid: Grid<T>, i: Int, j: Int) {
   require i >= 0, j >= 0
   claim if i == 0 or j == 0 { cell(grid, i, j) == i + j }
 }
 
 // Each item by which the sizes differ takes an edit.
-pub proof fn size_gap<T: Equal + Exact>(grid: Grid<T>, i: Int, j: Int) {
+pub proof fn size_gap<T: Equal>(grid: Grid<T>, i: Int, j: Int) {
   require i >= 0, j >= 0
   decreases i + j
   claim cell(grid, i, j) >= max(i - j, j - i)
@@ -19,7 +19,7 @@ pub proof fn size_gap<T: Equal + Exact>(grid: Grid<T>, i: Int, j: Int) {
 }
 
 // Plain edits turn any run of items into any other, for the size of the longer.
-pub proof fn rewrite<T: Equal + Exact>(grid: Grid<T>, k: Int, l: Int, i: Int, j: Int) {
+pub proof fn rewrite<T: Equal>(grid: Grid<T>, k: Int, l: Int, i: Int, j: Int) {
   require 0 <= k <= i, 0 <= l <= j
   decreases i + j
   claim cell(grid, i, j) <= cell(grid, k, l) + max(i - k, j - l)
@@ -31,11 +31,11 @@ pub proof fn rewrite<T: Equal + Exact>(grid: Grid<T>, k: Int, l: Int, i: Int, j:
 }
 
 // Two items that match cost nothing.
-pub proof fn keep<T: Equal + Exact>(grid: Grid<T>, i: Int, j: Int) {
+pub proof fn keep<T: Equal>(grid: Grid<T>, i: Int, j: Int) {
   claim if same(grid, i, j) { cell(grid, i + 1, j + 1) <= cell(grid, i, j) }
 }
 
-pub proof fn keep_run<T: Equal + Exact>(grid: Grid<T>, start: Int, end: Int, diagonal: Int) {
+pub proof fn keep_run<T: Equal>(grid: Grid<T>, start: Int, end: Int, diagonal: Int) {
   require start <= end, every row in start..end { same(grid, row, row + diagonal) }
   decreases end - start
   claim cell(grid, end, end + diagonal) <= cell(grid, start, start + diagonal)
@@ -44,7 +44,7 @@ pub proof fn keep_run<T: Equal + Exact>(grid: Grid<T>, start: Int, end: Int, dia
 }
 
 // The recurrence only tries the nearest swap, but no other does better.
-pub proof fn any_swap<T: Equal + Exact>(grid: Grid<T>, k: Int, l: Int, i: Int, j: Int) {
+pub proof fn any_swap<T: Equal>(grid: Grid<T>, k: Int, l: Int, i: Int, j: Int) {
   claim if is_swap(grid, k, l, i, j) {
     cell(grid, i, j) <= cell(grid, k, l) + swap_cost(k, l, i, j)
   }
@@ -55,20 +55,20 @@ pub proof fn any_swap<T: Equal + Exact>(grid: Grid<T>, k: Int, l: Int, i: Int, j
 }
 
 // Whether one deletion, insertion, pairing or swap leads from cell (k, l) to cell (i, j).
-pub spec fn is_step<T: Equal + Exact>(grid: Grid<T>, k: Int, l: Int, i: Int, j: Int) -> Bool {
+pub spec fn is_step<T: Equal>(grid: Grid<T>, k: Int, l: Int, i: Int, j: Int) -> Bool {
   0 <= k <= i
     and 0 <= l <= j
     and k + l < i + j
     and ((i <= k + 1 and j <= l + 1) or is_swap(grid, k, l, i, j))
 }
 
-pub spec fn step_cost<T: Equal + Exact>(grid: Grid<T>, k: Int, l: Int, i: Int, j: Int) -> Int {
+pub spec fn step_cost<T: Equal>(grid: Grid<T>, k: Int, l: Int, i: Int, j: Int) -> Int {
   if i > k + 1 { return swap_cost(k, l, i, j) }
   if i == k + 1 and j == l + 1 and same(grid, k, l) { 0 } else { 1 }
 }
 
 // No step leads to a cell for less than the cell says.
-pub proof fn step<T: Equal + Exact>(grid: Grid<T>, k: Int, l: Int, i: Int, j: Int) {
+pub proof fn step<T: Equal>(grid: Grid<T>, k: Int, l: Int, i: Int, j: Int) {
   claim if is_step(grid, k, l, i, j) {
     cell(grid, i, j) <= cell(grid, k, l) + step_cost(grid, k, l, i, j)
   }
@@ -77,7 +77,7 @@ pub proof fn step<T: Equal + Exact>(grid: Grid<T>, k: Int, l: Int, i: Int, j: In
 }
 
 // The cell that a cell gets its value from.
-pub spec fn origin<T: Equal + Exact>(grid: Grid<T>, i: Int, j: Int) -> (Int, Int) {
+pub spec fn origin<T: Equal>(grid: Grid<T>, i: Int, j: Int) -> (Int, Int) {
   opaque
 
   if i <= 0 or j <= 0 { return (max(i - 1, 0), max(j - 1, 0)) }
@@ -92,7 +92,7 @@ pub spec fn origin<T: Equal + Exact>(grid: Grid<T>, i: Int, j: Int) -> (Int, Int
 }
 
 // Every cell but the first is one step from its origin.
-pub proof fn last_step<T: Equal + Exact>(grid: Grid<T>, i: Int, j: Int) {
+pub proof fn last_step<T: Equal>(grid: Grid<T>, i: Int, j: Int) {
   spec k = origin(grid, i, j).0
   spec l = origin(grid, i, j).1
 
@@ -103,7 +103,7 @@ pub proof fn last_step<T: Equal + Exact>(grid: Grid<T>, i: Int, j: Int) {
 }
 
 // Values never fall along a diagonal.
-pub proof fn never_falls<T: Equal + Exact>(grid: Grid<T>, i: Int, j: Int, n: Int) {
+pub proof fn never_falls<T: Equal>(grid: Grid<T>, i: Int, j: Int, n: Int) {
   require i >= 0, j >= 0, n >= 0
   decreases n
   claim cell(grid, i, j) <= cell(grid, i + n, j + n)
@@ -114,7 +114,7 @@ pub proof fn never_falls<T: Equal + Exact>(grid: Grid<T>, i: Int, j: Int, n: Int
   }
 }
 
-proof fn next_is_no_less<T: Equal + Exact>(grid: Grid<T>, i: Int, j: Int) {
+proof fn next_is_no_less<T: Equal>(grid: Grid<T>, i: Int, j: Int) {
   require i >= 0, j >= 0
   decreases i + j
   claim cell(grid, i, j) <= cell(grid, i + 1, j + 1)

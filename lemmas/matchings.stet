@@ -3,14 +3,14 @@
 import ../core/jaro_score
 import ../core/jaro_textbook { matches, matching, transpositions, window }
 
-pub proof fn are_possible<T: Equal + Exact>(a: [T], b: [T]) {
+pub proof fn are_possible<T: Equal>(a: [T], b: [T]) {
   require max(a.size, b.size) <= Size.max_items()
   claim jaro_score.are_possible(matches(a, b), transpositions(a, b), a.size, b.size)
 
   one_partner_each(a, b, a.size)
 }
 
-pub proof fn one_partner_each<T: Equal + Exact>(a: [T], b: [T], n: Int) {
+pub proof fn one_partner_each<T: Equal>(a: [T], b: [T], n: Int) {
   spec found = matching(a, b, n)
 
   require n >= 0
@@ -23,7 +23,7 @@ pub proof fn one_partner_each<T: Equal + Exact>(a: [T], b: [T], n: Int) {
 
 // Each match after a[..at] uses up an item of a, and one of the positions of b that are still free
 // and haven't been left behind.
-pub proof fn few_are_left<T: Equal + Exact>(a: [T], b: [T], at: Int, free: [Int]) {
+pub proof fn few_are_left<T: Equal>(a: [T], b: [T], at: Int, free: [Int]) {
   spec found = matching(a, b, at)
   spec start = min(max(at - window(a.size, b.size), 0), b.size)
 
@@ -35,7 +35,7 @@ pub proof fn few_are_left<T: Equal + Exact>(a: [T], b: [T], at: Int, free: [Int]
   lists_them_all(found.is_taken, start, b.size, free)
 }
 
-proof fn later_matches<T: Equal + Exact>(a: [T], b: [T], at: Int, n: Int, start: Int) {
+proof fn later_matches<T: Equal>(a: [T], b: [T], at: Int, n: Int, start: Int) {
   spec before = matching(a, b, at)
   spec after = matching(a, b, n)
 

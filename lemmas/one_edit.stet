@@ -8,7 +8,7 @@ import ../core/recurrence { Grid, cell, same }
 import ./cells { any_swap, is_step, keep, last_step, origin, rewrite, step_cost }
 
 // Whether b differs only in that `removed` items at `at` have given way to `added` others.
-pub spec fn is_splice<T: Equal + Exact>(
+pub spec fn is_splice<T: Equal>(
   before: Grid<T>,
   after: Grid<T>,
   at: Int,
@@ -28,7 +28,7 @@ pub spec fn is_splice<T: Equal + Exact>(
 }
 
 // The columns that come before the change are no worse for it.
-proof fn unchanged<T: Equal + Exact>(
+proof fn unchanged<T: Equal>(
   before: Grid<T>,
   after: Grid<T>,
   at: Int,
@@ -52,7 +52,7 @@ proof fn unchanged<T: Equal + Exact>(
 }
 
 // This covers an insertion, a deletion and a replacement.
-pub proof fn plain_edit<T: Equal + Exact>(
+pub proof fn plain_edit<T: Equal>(
   before: Grid<T>,
   after: Grid<T>,
   at: Int,
@@ -88,14 +88,14 @@ pub proof fn plain_edit<T: Equal + Exact>(
 }
 
 // Whether b differs only in that its items at `at` and `at + 1` have changed places.
-pub spec fn is_swapped<T: Equal + Exact>(before: Grid<T>, after: Grid<T>, at: Int) -> Bool {
+pub spec fn is_swapped<T: Equal>(before: Grid<T>, after: Grid<T>, at: Int) -> Bool {
   before.measure is :damerau
     and is_splice(before, after, at, 2, 2)
     and after.b[at] == before.b[at + 1]
     and after.b[at + 1] == before.b[at]
 }
 
-pub proof fn swap_edit<T: Equal + Exact>(before: Grid<T>, after: Grid<T>, at: Int, i: Int, j: Int) {
+pub proof fn swap_edit<T: Equal>(before: Grid<T>, after: Grid<T>, at: Int, i: Int, j: Int) {
   require is_swapped(before, after, at), i >= 0, at + 2 <= j <= before.b.size
   decreases i + j
   claim cell(after, i, j) <= cell(before, i, j) + 1
@@ -114,7 +114,7 @@ pub proof fn swap_edit<T: Equal + Exact>(before: Grid<T>, after: Grid<T>, at: In
 }
 
 // One swap spans both items. The edit moves one of its ends inward, undoes it, or lies inside it.
-proof fn swap_over_pair<T: Equal + Exact>(
+proof fn swap_over_pair<T: Equal>(
   before: Grid<T>,
   after: Grid<T>,
   at: Int,
@@ -143,7 +143,7 @@ proof fn swap_over_pair<T: Equal + Exact>(
 
 // The two items belong to different steps. The first ends at (row, at + 1), deletions lead down to
 // row k, and the second goes from there to (i, j).
-proof fn split_pair<T: Equal + Exact>(
+proof fn split_pair<T: Equal>(
   before: Grid<T>,
   after: Grid<T>,
   at: Int,
@@ -182,7 +182,7 @@ proof fn split_pair<T: Equal + Exact>(
   }
 }
 
-proof fn second_inserts_first<T: Equal + Exact>(
+proof fn second_inserts_first<T: Equal>(
   before: Grid<T>,
   after: Grid<T>,
   at: Int,
@@ -201,7 +201,7 @@ proof fn second_inserts_first<T: Equal + Exact>(
 
 // The first item matched a[top]. If the second matched too, they now make a swap. Otherwise the
 // second is inserted, and the first still matches.
-proof fn first_was_kept<T: Equal + Exact>(
+proof fn first_was_kept<T: Equal>(
   before: Grid<T>,
   after: Grid<T>,
   at: Int,

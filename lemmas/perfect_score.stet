@@ -10,7 +10,7 @@ import ./basics
 import ./matchings
 
 // Even in the longest pair, one edit takes too much to round away.
-pub proof fn of_edits<T: Equal + Exact>(measure: EditMeasure, a: [T], b: [T]) {
+pub proof fn of_edits<T: Equal>(measure: EditMeasure, a: [T], b: [T]) {
   spec longer = max(a.size, b.size)
 
   require longer <= Size.max_items()
@@ -30,7 +30,7 @@ proof fn only_the_whole_is_one(part: Int, whole: Int) {
   claim (F64(part) / F64(whole) == 1.0) == (part == whole)
 }
 
-pub proof fn of_jaro_winkler<T: Equal + Exact>(a: [T], b: [T]) {
+pub proof fn of_jaro_winkler<T: Equal>(a: [T], b: [T]) {
   require max(a.size, b.size) <= Size.max_items()
   claim (score(a, b) == 1.0) == (a == b)
 
@@ -56,7 +56,7 @@ pub proof fn of_jaro_winkler<T: Equal + Exact>(a: [T], b: [T]) {
   }
 }
 
-proof fn items_match_themselves<T: Equal + Exact>(a: [T], b: [T], n: Int) {
+proof fn items_match_themselves<T: Equal>(a: [T], b: [T], n: Int) {
   spec found = matching(a, b, n)
 
   require a == b, 0 <= n <= a.size
@@ -67,7 +67,7 @@ proof fn items_match_themselves<T: Equal + Exact>(a: [T], b: [T], n: Int) {
   if n > 0 { items_match_themselves(a, b, n - 1) }
 }
 
-proof fn all_match<T: Equal + Exact>(a: [T], b: [T], n: Int) {
+proof fn all_match<T: Equal>(a: [T], b: [T], n: Int) {
   spec found = matching(a, b, n)
 
   require n >= 0, found.in_a.size == n
@@ -82,7 +82,7 @@ proof fn all_match<T: Equal + Exact>(a: [T], b: [T], n: Int) {
 }
 
 // How many of the first n positions hold different items.
-spec fn differences<T: Equal + Exact>(a: [T], b: [T], n: Int) -> Int {
+spec fn differences<T: Equal>(a: [T], b: [T], n: Int) -> Int {
   claim result >= 0
   claim (result == 0) == every at in 0..n { same(a, b, at, at) }
 
@@ -94,7 +94,7 @@ spec fn differences<T: Equal + Exact>(a: [T], b: [T], n: Int) -> Int {
 }
 
 // If every item is matched, each is lined up with the one at its own position.
-proof fn lines_up_in_place<T: Equal + Exact>(a: [T], b: [T], n: Int) {
+proof fn lines_up_in_place<T: Equal>(a: [T], b: [T], n: Int) {
   spec found = matching(a, b, a.size)
 
   require 0 <= n <= b.size, found.in_a.size == b.size
@@ -107,13 +107,13 @@ proof fn lines_up_in_place<T: Equal + Exact>(a: [T], b: [T], n: Int) {
 }
 
 // How many of the first n items of b are taken and equal `item`.
-spec fn count_taken<T: Equal + Exact>(b: [T], is_taken: [Bool], item: T, n: Int) -> Int {
+spec fn count_taken<T: Equal>(b: [T], is_taken: [Bool], item: T, n: Int) -> Int {
   if n <= 0 or n > min(b.size, is_taken.size) { return 0 }
   count_taken(b, is_taken, item, n - 1) + if is_taken[n - 1] and b[n - 1] == item { 1 } else { 0 }
 }
 
 // If all of a[..n] is matched, it has an item as often as its partners do.
-proof fn same_items<T: Equal + Exact>(a: [T], b: [T], n: Int, item: T) {
+proof fn same_items<T: Equal>(a: [T], b: [T], n: Int, item: T) {
   spec found = matching(a, b, n)
 
   require 0 <= n <= a.size, found.in_a.size == n
@@ -129,7 +129,7 @@ proof fn same_items<T: Equal + Exact>(a: [T], b: [T], n: Int, item: T) {
   }
 }
 
-proof fn one_more_taken<T: Equal + Exact>(b: [T], is_taken: [Bool], j: Int, item: T, n: Int) {
+proof fn one_more_taken<T: Equal>(b: [T], is_taken: [Bool], j: Int, item: T, n: Int) {
   require 0 <= j < b.size, is_taken.size == b.size, not is_taken[j], 0 <= n <= b.size
   decreases n
   claim count_taken(b, is_taken.with_item_at(j, true), item, n)
@@ -139,7 +139,7 @@ proof fn one_more_taken<T: Equal + Exact>(b: [T], is_taken: [Bool], j: Int, item
 }
 
 // b lacks a[at] at that position, so it takes a difference elsewhere to make up for it.
-proof fn another_differs<T: Equal + Exact>(a: [T], b: [T], at: Int, n: Int) {
+proof fn another_differs<T: Equal>(a: [T], b: [T], at: Int, n: Int) {
   spec is_taken = matching(a, b, a.size).is_taken
 
   require 0 <= at < a.size, a.size == b.size, a[at] != b[at], 0 <= n <= a.size

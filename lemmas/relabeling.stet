@@ -5,13 +5,13 @@ import ../core/jaro_textbook { Matching, matching, out_of_order, prefix, score }
 import ../core/measures { EditMeasure }
 import ../core/recurrence { Grid, cell, distance, last_in_a, last_in_b }
 
-pub spec fn agree<T: Equal + Exact, U: Equal + Exact>(a: [T], b: [T], c: [U], d: [U]) -> Bool {
+pub spec fn agree<T: Equal, U: Equal>(a: [T], b: [T], c: [U], d: [U]) -> Bool {
   a.size == c.size and b.size == d.size and every i in 0..a.size {
     every j in 0..b.size { (a[i] == b[j]) == (c[i] == d[j]) }
   }
 }
 
-pub proof fn keeps_distance<T: Equal + Exact, U: Equal + Exact>(
+pub proof fn keeps_distance<T: Equal, U: Equal>(
   measure: EditMeasure,
   a: [T],
   b: [T],
@@ -24,12 +24,7 @@ pub proof fn keeps_distance<T: Equal + Exact, U: Equal + Exact>(
   keeps_cell(Grid { measure, a, b }, Grid { measure, a: c, b: d }, a.size, b.size)
 }
 
-proof fn keeps_cell<T: Equal + Exact, U: Equal + Exact>(
-  grid: Grid<T>,
-  other: Grid<U>,
-  i: Int,
-  j: Int,
-) {
+proof fn keeps_cell<T: Equal, U: Equal>(grid: Grid<T>, other: Grid<U>, i: Int, j: Int) {
   require grid.measure == other.measure, agree(grid.a, grid.b, other.a, other.b)
   decreases max(i, 0) + max(j, 0)
   claim cell(grid, i, j) == cell(other, i, j)
@@ -44,12 +39,7 @@ proof fn keeps_cell<T: Equal + Exact, U: Equal + Exact>(
   }
 }
 
-pub proof fn keeps_jaro_winkler<T: Equal + Exact, U: Equal + Exact>(
-  a: [T],
-  b: [T],
-  c: [U],
-  d: [U],
-) {
+pub proof fn keeps_jaro_winkler<T: Equal, U: Equal>(a: [T], b: [T], c: [U], d: [U]) {
   require agree(a, b, c, d)
   claim score(a, b) == score(c, d)
 
@@ -58,13 +48,7 @@ pub proof fn keeps_jaro_winkler<T: Equal + Exact, U: Equal + Exact>(
   prove prefix(a, b, 0) == prefix(c, d, 0)
 }
 
-proof fn keeps_matching<T: Equal + Exact, U: Equal + Exact>(
-  a: [T],
-  b: [T],
-  c: [U],
-  d: [U],
-  n: Int,
-) {
+proof fn keeps_matching<T: Equal, U: Equal>(a: [T], b: [T], c: [U], d: [U], n: Int) {
   require agree(a, b, c, d)
   decreases max(n, 0)
   claim matching(a, b, n) == matching(c, d, n)
@@ -72,14 +56,7 @@ proof fn keeps_matching<T: Equal + Exact, U: Equal + Exact>(
   if n > 0 { keeps_matching(a, b, c, d, n - 1) }
 }
 
-proof fn keeps_order<T: Equal + Exact, U: Equal + Exact>(
-  a: [T],
-  b: [T],
-  c: [U],
-  d: [U],
-  found: Matching,
-  n: Int,
-) {
+proof fn keeps_order<T: Equal, U: Equal>(a: [T], b: [T], c: [U], d: [U], found: Matching, n: Int) {
   require agree(a, b, c, d)
   decreases max(n, 0)
   claim out_of_order(a, b, found, n) == out_of_order(c, d, found, n)

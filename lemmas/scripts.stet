@@ -8,12 +8,7 @@ import ./cells { is_step, origin, step_cost }
 import ./one_edit { plain_edit, swap_edit }
 
 // Editing b moves it no further from a than the number of edits.
-pub proof fn moves_at_most<T: Equal + Exact>(
-  measure: EditMeasure,
-  a: [T],
-  b: [T],
-  edits: [Edit<T>],
-) {
+pub proof fn moves_at_most<T: Equal>(measure: EditMeasure, a: [T], b: [T], edits: [Edit<T>]) {
   require measure is not :restricted_damerau
   decreases edits.size
   claim distance(measure, a, after_edits(measure, b, edits)) <= distance(measure, a, b) + edits.size
@@ -25,12 +20,7 @@ pub proof fn moves_at_most<T: Equal + Exact>(
   }
 }
 
-proof fn moves_at_most_one<T: Equal + Exact>(
-  measure: EditMeasure,
-  a: [T],
-  b: [T],
-  change: Edit<T>,
-) {
+proof fn moves_at_most_one<T: Equal>(measure: EditMeasure, a: [T], b: [T], change: Edit<T>) {
   require measure is not :restricted_damerau
   claim distance(measure, a, after_edit(measure, b, change)) <= distance(measure, a, b) + 1
 
@@ -48,7 +38,7 @@ proof fn moves_at_most_one<T: Equal + Exact>(
 }
 
 // A script that turns a into b, in as many edits as their distance.
-pub spec fn shortest<T: Equal + Exact>(measure: EditMeasure, a: [T], b: [T]) -> [Edit<T>] {
+pub spec fn shortest<T: Equal>(measure: EditMeasure, a: [T], b: [T]) -> [Edit<T>] {
   claim result.size == distance(measure, a, b)
   claim after_edits(measure, a, result) == b
 
@@ -56,7 +46,7 @@ pub spec fn shortest<T: Equal + Exact>(measure: EditMeasure, a: [T], b: [T]) -> 
 }
 
 // A script that turns a[..i] into b[..j], and leaves the rest of a alone.
-spec fn script_to<T: Equal + Exact>(grid: Grid<T>, i: Int, j: Int) -> [Edit<T>] {
+spec fn script_to<T: Equal>(grid: Grid<T>, i: Int, j: Int) -> [Edit<T>] {
   opaque
 
   require 0 <= i <= grid.a.size, 0 <= j <= grid.b.size
@@ -72,13 +62,13 @@ spec fn script_to<T: Equal + Exact>(grid: Grid<T>, i: Int, j: Int) -> [Edit<T>] 
   then_step(grid, script_to(grid, k, l), k, l, i, j)
 }
 
-spec fn outcome<T: Equal + Exact>(grid: Grid<T>, script: [Edit<T>]) -> [T] {
+spec fn outcome<T: Equal>(grid: Grid<T>, script: [Edit<T>]) -> [T] {
   after_edits(grid.measure, grid.a, script)
 }
 
 // Each of the rest adds some edits to the end of a script.
 
-spec fn then_step<T: Equal + Exact>(
+spec fn then_step<T: Equal>(
   grid: Grid<T>,
   script: [Edit<T>],
   k: Int,
@@ -105,7 +95,7 @@ spec fn then_step<T: Equal + Exact>(
 }
 
 // Deletes a[start..end], which follows `head`.
-spec fn then_deletes<T: Equal + Exact>(
+spec fn then_deletes<T: Equal>(
   grid: Grid<T>,
   script: [Edit<T>],
   head: [T],
@@ -124,7 +114,7 @@ spec fn then_deletes<T: Equal + Exact>(
 }
 
 // Inserts b[start..end] before `tail`.
-spec fn then_inserts<T: Equal + Exact>(
+spec fn then_inserts<T: Equal>(
   grid: Grid<T>,
   script: [Edit<T>],
   start: Int,
@@ -142,7 +132,7 @@ spec fn then_inserts<T: Equal + Exact>(
   then(grid, then_inserts(grid, script, start, end - 1, tail), :insert(end - 1, grid.b[end - 1]))
 }
 
-spec fn then<T: Equal + Exact>(grid: Grid<T>, script: [Edit<T>], change: Edit<T>) -> [Edit<T>] {
+spec fn then<T: Equal>(grid: Grid<T>, script: [Edit<T>], change: Edit<T>) -> [Edit<T>] {
   opaque
 
   claim result.size == script.size + 1
