@@ -11,8 +11,9 @@ import ../lemmas/cells
 import ./measures { EditMeasure }
 import ./recurrence { Grid, cell, last_in_a, last_in_b, same }
 
-// These ranges are far wider than any table. They show that no sum overflows without the proofs,
-// which a user's release doesn't draw on for every type of item.
+// These ranges are far wider than any table. A user's release has to show that no sum overflows for
+// its own items, so the bounds in this file rest on sizes alone, and not on what the items are. It
+// would have to prove a `proved require` too, which is why there's none.
 type Row = Int where -1 <= it <= 1 << 60
 type Diagonal = Int where -(1 << 60) <= it <= 1 << 60
 
@@ -57,6 +58,7 @@ pub fn search<T: Equal>(measure: EditMeasure, a: [T], b: [T], max_distance: Int)
     invariant distance >= edits
     invariant front.size == margin + max(0, min(2 * edits - 2, limit - goal) + Int(edits > 0))
     invariant front[0] == unreached and front[1] == unreached
+    invariant every at in 0..front.size { front[at].row <= a.size + 2 * edits }
     invariant every at in max(0, 2 * edits - limit - goal)..front.size {
       is_reach(grid, edits - 1, edits + 1 - at, front[at])
     }
@@ -67,6 +69,8 @@ pub fn search<T: Equal>(measure: EditMeasure, a: [T], b: [T], max_distance: Int)
     front.grow_to(margin + last + 1, unreached)
     for slot in reverse first..last + 1 {
       invariant front[0] == unreached and front[1] == unreached
+      invariant every at in 0..margin + slot { front[at].row <= a.size + 2 * edits }
+      invariant every at in margin + slot..front.size { front[at].row <= a.size + 2 * edits + 2 }
       invariant every at in first..margin + slot {
         is_reach(grid, edits - 1, edits + 1 - at, front[at])
       }
@@ -111,14 +115,17 @@ inline fn advance<T: Equal>(
   above: Reach,
 ) -> Reach {
   spec grid = Grid { measure, a, b }
+  spec is_next_round =
+    edits <= max(a.size, b.size) and are_last_reaches(grid, edits, diagonal, left, own, above)
 
-  proved require edits <= max(a.size, b.size)
-  proved require are_last_reaches(grid, edits, diagonal, left, own, above)
-  claim is_reach(grid, edits, diagonal, result)
+  require first_row(left, own, above) <= 1 << 60
 
-  start = max(left.row, max(own.row + 1 + Int(own.can_swap), above.row + 1))
-  row = slide(a, b, Row.of(start) else panic("an edit moves at most two rows on"), diagonal)
-  proof {
+  claim result.row <= max(a.size, first_row(left, own, above))
+  claim if is_next_round { is_reach(grid, edits, diagonal, result) }
+
+  start = first_row(left, own, above)
+  row = slide(a, b, start, diagonal)
+  proof if is_next_round {
     cells.keep_run(grid, start, row, diagonal)
     mismatch_stops(grid, edits, left, own, above, row, row + diagonal)
     flags_carry(grid, edits, left, above, row, row + diagonal)
@@ -139,15 +146,19 @@ inline fn advance<T: Equal>(
   Reach { row, is_next_a_seen, is_next_b_seen, can_swap }
 }
 
+// The furthest row that one more edit leads to, before any matches that follow it.
+fn first_row(left: Reach, own: Reach, above: Reach) -> Int {
+  max(left.row, max(own.row + 1 + Int(own.can_swap), above.row + 1))
+}
+
 // Follows a diagonal for as long as the items match, and returns the row where that ends.
 fn slide<T: Equal>(a: [T], b: [T], start: Row, diagonal: Diagonal) -> Row {
-  proved require -a.size - b.size <= diagonal <= a.size + b.size, 0 <= start <= 2 * a.size + b.size
   claim start <= result <= max(start, a.size)
   claim every row in start..result { is_match(a, b, row, row + diagonal) }
   claim not is_match(a, b, result, result + diagonal)
 
   var row = start
-  while is_match(a, b, row, row + diagonal) { row += 1 }
+  while row < a.size and is_match(a, b, row, row + diagonal) { row += 1 }
   row
 }
 
