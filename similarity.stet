@@ -2,7 +2,8 @@
 
 pub module
 
-must only panic explicitly
+// A user's release would have to show that a `panic` here is never reached for its own items.
+must not panic
 
 import unicode
 import ./core/cut_off
@@ -28,8 +29,9 @@ pub fn distance<T: Equal>(measure: EditMeasure, a: [T], b: [T]) -> Size {
   claim never panics
   claim terminates
 
-  found = distance_within(measure, a, b, max(a.size, b.size))
-  found else panic("replacing every item always works")
+  // Replacing every item always works, so the search is only for something better.
+  longer = max(a.size, b.size)
+  distance_within(measure, a, b, longer - 1) else longer
 }
 
 // Returns the distance if it's at most `max_distance`, and otherwise none. The lower the cut-off,
@@ -52,7 +54,9 @@ pub fn score<T: Equal>(measure: Measure, a: [T], b: [T]) -> F64 {
   claim never panics
   claim terminates
 
-  score_at_least(measure, a, b, 0.0) else panic("no score is negative")
+  if measure is :jaro_winkler { return jaro.score(a, b) }
+  longer = max(a.size, b.size)
+  share(longer - distance(measure, a, b), longer)
 }
 
 // Returns the score if it's at least `min_score`, and otherwise none. The higher the cut-off, the
@@ -110,8 +114,12 @@ pub fn text_distance(measure: EditMeasure, a: Str, b: Str) -> Size {
   claim never panics
   claim terminates
 
-  found = text_distance_within(measure, a, b, Int.max_value())
-  found else panic("replacing every character always works")
+  if has_byte_characters(a) and has_byte_characters(b) {
+    proof relabeling.keeps_distance(measure, a.bytes, b.bytes, characters(a), characters(b))
+    return distance(measure, a.bytes, b.bytes)
+  }
+
+  distance(measure, characters(a), characters(b))
 }
 
 // Returns the `text_distance` if it's at most `max_distance`, and otherwise none.
@@ -137,7 +145,12 @@ pub fn text_score(measure: Measure, a: Str, b: Str) -> F64 {
   claim never panics
   claim terminates
 
-  text_score_at_least(measure, a, b, 0.0) else panic("no score is negative")
+  if has_byte_characters(a) and has_byte_characters(b) {
+    proof bytes_score_the_same(measure, a, b)
+    return score(measure, a.bytes, b.bytes)
+  }
+
+  score(measure, characters(a), characters(b))
 }
 
 // Returns the `text_score` if it's at least `min_score`, and otherwise none.
@@ -149,12 +162,7 @@ pub fn text_score_at_least(measure: Measure, a: Str, b: Str, min_score: F64) -> 
   claim terminates
 
   if has_byte_characters(a) and has_byte_characters(b) {
-    proof if measure is :jaro_winkler {
-      relabeling.keeps_jaro_winkler(a.bytes, b.bytes, characters(a), characters(b))
-    } else {
-      relabeling.keeps_distance(measure, a.bytes, b.bytes, characters(a), characters(b))
-    }
-
+    proof bytes_score_the_same(measure, a, b)
     return score_at_least(measure, a.bytes, b.bytes, min_score)
   }
 
@@ -163,3 +171,15 @@ pub fn text_score_at_least(measure: Measure, a: Str, b: Str, min_score: F64) -> 
 
 // Whether each byte is a character, so that the text needn't be split. In ASCII, only CR LF isn't.
 fn has_byte_characters(text: Str) -> Bool { text.bytes.all(byte => byte < 0x80 and byte != '\r') }
+
+proof fn bytes_score_the_same(measure: Measure, a: Str, b: Str) {
+  require has_byte_characters(a), has_byte_characters(b)
+  claim textbook_score(measure, a.bytes, b.bytes)
+    == textbook_score(measure, characters(a), characters(b))
+
+  if measure is :jaro_winkler {
+    relabeling.keeps_jaro_winkler(a.bytes, b.bytes, characters(a), characters(b))
+  } else {
+    relabeling.keeps_distance(measure, a.bytes, b.bytes, characters(a), characters(b))
+  }
+}

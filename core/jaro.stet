@@ -5,14 +5,21 @@ import ./cut_off
 import ./jaro_score { Counts, max_prefix }
 import ./jaro_textbook as textbook
 
+// Returns the score. With no matches needed, the count is never given up.
+pub fn score<T: Equal>(a: [T], b: [T]) -> F64 {
+  claim result == textbook.score(a, b)
+
+  counts = count_matches(a, b, 0) else never
+  jaro_score.of(counts, a.size, b.size, common_prefix(a, b))
+}
+
 // Returns the score if it's at least `min_score`.
 pub fn score_at_least<T: Equal>(a: [T], b: [T], min_score: F64) -> F64? {
   spec expected = textbook.score(a, b)
 
   claim if expected >= min_score { result == expected } else { result is none }
 
-  prefix = a.first_items(max_prefix).common_prefix(b).size
-  prove prefix == textbook.prefix(a, b, 0)
+  prefix = common_prefix(a, b)
 
   spec matches = textbook.matches(a, b)
   spec transpositions = textbook.transpositions(a, b)
@@ -28,13 +35,25 @@ pub fn score_at_least<T: Equal>(a: [T], b: [T], min_score: F64) -> F64? {
     jaro_score.upper_bound(most, a.size, b.size, prefix)
   })
 
-  score = jaro_score.of(try count_matches(a, b, needed), a.size, b.size, prefix)
-  if score >= min_score { score } else { none }
+  found = jaro_score.of(try count_matches(a, b, needed), a.size, b.size, prefix)
+  if found >= min_score { found } else { none }
+}
+
+// Counts the items that the sequences begin with in common, up to the most that earn a bonus.
+fn common_prefix<T: Equal>(a: [T], b: [T]) -> Size {
+  claim result <= max_prefix
+  claim result == textbook.prefix(a, b, 0)
+
+  a.first_items(max_prefix).common_prefix(b).size
 }
 
 // Matches each item of `a` with the first equal item of `b` that's near enough and still free. It
 // gives up once too few items are left to make `needed` matches.
 fn count_matches<T: Equal>(a: [T], b: [T], needed: Size) -> Counts? {
+  // The callers' guards need only these two, which hold whatever the items' `==` does.
+  claim if needed == 0 { result is not none }
+  claim if result is some(counts) { counts.fit(a.size, b.size) }
+
   claim if result is some(counts) {
     counts.matches == textbook.matches(a, b)
       and counts.transpositions == textbook.transpositions(a, b)
@@ -52,7 +71,7 @@ fn count_matches<T: Equal>(a: [T], b: [T], needed: Size) -> Counts? {
   for at, item in a {
     invariant matched_in_a == textbook.matching(a, b, at).in_a
     invariant is_taken == textbook.matching(a, b, at).is_taken
-    invariant matched_in_a.size == is_taken.count(taken => taken)
+    invariant matched_in_a.size == is_taken.count(taken => taken) <= at
     invariant free.size == b.size and 0 <= first <= min(at + window, b.size)
     invariant every i in first..free.size { 0 <= free[i] <= i and not is_taken[free[i]] }
     invariant every i in at + window..free.size { free[i] == i }
@@ -86,7 +105,7 @@ fn count_matches<T: Equal>(a: [T], b: [T], needed: Size) -> Counts? {
 
   var next = 0, out_of_order = 0
   for at, item in b {
-    invariant next == is_taken[..at].count(taken => taken)
+    invariant out_of_order <= next == is_taken[..at].count(taken => taken)
     invariant out_of_order == textbook.out_of_order(a, b, textbook.matching(a, b, a.size), at)
 
     if is_taken[at] {

@@ -31,7 +31,7 @@ pub data Counts { matches: Size, transpositions: Size }
 
 // Whether two sequences of these sizes could have these counts. This is a plain `require` below,
 // since a user's release would have to prove a `proved` one again for its own type of item.
-fn Counts.fit(self, a_size: Size, b_size: Size) -> Bool {
+pub fn Counts.fit(self, a_size: Size, b_size: Size) -> Bool {
   2 * @transpositions <= @matches <= min(a_size, b_size) and max(a_size, b_size) <= Size.max_items()
 }
 
