@@ -15,10 +15,21 @@ test "what a person sees as one character takes one edit" {
   expect text_distance(each(edit_measures), "a{character}b", each("ab", "axb")) == 1
 }
 
+// This is how the README says to ignore case and the spelling of an accent.
+fn loose_distance(a: Str, b: Str) -> Size {
+  text_distance(:levenshtein, unicode.nfc(unicode.lower(a)), unicode.nfc(unicode.lower(b)))
+}
+
 test "case and the spelling of an accent matter, unless the caller removes them" {
   (a, b) = ("Café", "cafe\u{301}")
   expect text_distance(:levenshtein, a, b) == 2
-  expect text_distance(:levenshtein, unicode.nfc(unicode.lower(a)), unicode.nfc(b)) == 0
+  expect loose_distance(a, b) == 0
+}
+
+test "that works for letters with more than one lower case" {
+  expect loose_distance("ΚΟΣ ΜΟΣ", "ΚΟΣΜΟΣ") == 1
+  expect loose_distance("οδος", "ΟΔΟΣ") == 0
+  expect loose_distance("Straße", "STRASSE") == 0
 }
 
 test "any two ASCII bytes count as the characters that they make" {
