@@ -17,7 +17,7 @@ test "what a person sees as one character takes one edit" {
 
 // This is how the README says to ignore case and the spelling of an accent.
 fn loose_distance(a: Str, b: Str) -> Size {
-  text_distance(:levenshtein, unicode.nfc(unicode.lower(a)), unicode.nfc(unicode.lower(b)))
+  text_distance(:levenshtein, unicode.name_key(a), unicode.name_key(b))
 }
 
 test "case and the spelling of an accent matter, unless the caller removes them" {
