@@ -46,7 +46,7 @@ Each takes a measure and then the two sequences. Put `text_` before its name to 
 - **Scores.** For a measure that counts edits, the score is 1 − distance / the longer length. Two empty sequences score 1.
 - **Jaro-Winkler** has a score and no distance, so the distance calls take an `EditMeasure`, which is any of the other three. It uses Winkler's constants: 0.1 for each of up to 4 items of prefix, given only where Jaro's score is over 0.7.
 - **A character** is what a person sees as one (an extended grapheme cluster), so a flag or an accented letter takes one edit. Case matters, and so does how an accent is encoded. To ignore those, pass each text through `unicode.name_key` first, which also spells ß as ss and drops whitespace at either end. `characters(text)` gives the list that's compared, which you can keep if you compare one non-ASCII text many times.
-- **Items** have to equal themselves for a metric's laws to hold, which a float that's NaN doesn't.
+- **Items** may have any `==`, but a metric's laws need an ordinary one. They fail for a float that's NaN, which doesn't equal itself, and for a type that calls nearby values equal, where `a == b` and `b == c` don't give `a == c`.
 
 ## Speed
 The worst case grows with the product of the lengths, and memory with their sum. An edit distance takes at most about the longer length times the distance or the cut-off, whichever is less. A text is always read to its end first, whatever the cut-off. On one core, for the three edit measures:
