@@ -44,7 +44,7 @@ Each takes a measure and then the two sequences. Put `text_` before its name to 
 | `score_at_least(measure, a, b, min_score)` | The score if it's at least `min_score`, or else none |
 
 - **Scores.** For a measure that counts edits, the score is 1 − distance / the longer length. Two empty sequences score 1.
-- **Jaro-Winkler** has a score and no distance, so the distance calls take an `EditMeasure`, which is any of the other three. It uses Winkler's constants: 0.1 for each of up to 4 items of prefix, given only where Jaro's score is over 0.7.
+- **Jaro-Winkler** has a score and no distance, so the distance calls take an `EditMeasure`, which is any of the other three. Passing them `:jaro_winkler` at run time panics, so check a measure that comes from a setting with `EditMeasure.of(measure)`, which gives none for it. Jaro-Winkler uses Winkler's constants: 0.1 for each of up to 4 items of prefix, given only where Jaro's score is over 0.7.
 - **A character** is what a person sees as one (an extended grapheme cluster), so a flag or an accented letter takes one edit. Case matters, and so does how an accent is encoded. To ignore those, pass each text through `unicode.name_key` first, which also spells ß as ss and drops whitespace at either end. `characters(text)` gives the list that's compared, which you can keep if you compare one non-ASCII text many times.
 - **Items** may have any `==`, but a metric's laws need an ordinary one. They fail for a float that's NaN, which doesn't equal itself, and for a type that calls nearby values equal, where `a == b` and `b == c` don't give `a == c`.
 
@@ -58,6 +58,8 @@ The worst case grows with the product of the lengths, and memory with their sum.
 | A million items each, 1,000 edits apart | 10 ms |
 | 20,000 unrelated items each, with no cut-off | 0.7 to 1.2 s |
 
+Jaro-Winkler's cut-off saves less. It stops once too few items are left to match, so a pair whose items match in the wrong order is measured in full. On a pair that shares nothing, a cut-off of 0.9 saves about nine tenths of the time, which still grows with the product of the lengths.
+
 ## What's proved
 For all eight calls, where a `text_` call measures the lists that `characters` gives:
 - Each edit distance is the one that its textbook recurrence defines (core/recurrence.stet), and its score follows the formula above. For Levenshtein and unrestricted Damerau, that many edits are enough and no fewer will do.
@@ -66,15 +68,16 @@ For all eight calls, where a `text_` call measures the lists that `characters` g
 - A score lies between 0 and 1, and is 1 exactly when the sequences are equal.
 - Every measure that says it's a metric is symmetric, is zero only for equal sequences and obeys the triangle inequality.
 - The shortcut that compares ASCII text by its bytes changes no answer.
-- Every call returns, given enough memory.
+- Every call returns, given enough memory and a measure that it takes.
 
-The laws are in proved.stet. They're checked for items that are Ints, and all but "fewest edits" for a text's characters too. The proofs take the claims of Stet's own libraries as given.
+All of this is checked for items that are Ints, and all but "that many edits are enough and no fewer will do" for a text's characters too. The laws are in proved.stet. The proofs take the claims of Stet's own libraries as given.
 
 ## What's only tested
 - That `characters` splits other text where a person would, and loses none of it. So two texts at distance 0, or with a score of 1, are proved to have equal characters, and only tested to be `==`.
+- That other items, such as floats and types with their own `==`, get the textbook's answers.
 - That the textbook definitions are written down rightly. The calls are compared with published values, and with plain versions on all short words and on generated ones.
 - That Jaro-Winkler's score is the very nearest float to its fraction. It's compared with big integers on pairs of over 100,000 items, and on counts up to the largest size that a list can have.
 - That Jaro-Winkler gives the same score with its sequences exchanged.
 - That restricted Damerau and Jaro-Winkler break the triangle inequality, by an example of each.
 - Running time, and that a cut-off stops early, on lists and texts of a million items (test/large.stet).
-- That a program can be released with items such as Sets and Maps (test/release.sh).
+- That a program can be released whatever its items are, even if it says `must not panic`. test/release.sh tries a few kinds, and slow/item_types.sh, which is run by hand, tries more.
