@@ -1,6 +1,6 @@
 import similarity { EditMeasure, distance, distance_within }
 import ./plain
-import ./samples { Letter, all_words, edit_measures }
+import ./samples { Word, all_words, edit_measures }
 
 // Returns the Levenshtein, restricted Damerau and unrestricted Damerau distances.
 fn distances(a: Str, b: Str) -> List<Int> {
@@ -50,6 +50,6 @@ test "all short pairs get the textbook's answer, at every cut-off" {
   }
 }
 
-test "so do longer pairs" (measure: EditMeasure, a: List<Letter>, b: List<Letter>) {
+test "so do longer pairs" (measure: EditMeasure, a: Word, b: Word) {
   expect_plain_answers(measure, a, b)
 }

@@ -2,7 +2,7 @@
 
 import similarity { EditMeasure, Measure, distance, distance_within, score, score_at_least }
 import ./plain
-import ./samples { Letter }
+import ./samples { Letter, Word }
 
 // A note equals those that are one step away, so two of its equals may differ from each other.
 type Note { pitch: Int }
@@ -31,7 +31,7 @@ fn expect_plain_answers<T: Equal>(measure: Measure, a: [T], b: [T]) {
   }
 }
 
-test "any test for == gets the textbook's answers" (a: List<Letter>, b: List<Letter>) {
+test "any test for == gets the textbook's answers" (a: Word, b: Word) {
   measure = each(Measure.all)
   expect_plain_answers(measure, notes(a), notes(b))
   expect_plain_answers(measure, floats(a), floats(b))
