@@ -1,6 +1,6 @@
 import similarity { EditMeasure, distance, distance_within }
 import ./plain
-import ./samples { Word, all_words, edit_measures }
+import ./samples { Likeness, Word, all_words, edit_measures }
 
 // Returns the Levenshtein, restricted Damerau and unrestricted Damerau distances.
 fn distances(a: Str, b: Str) -> List<Int> {
@@ -52,4 +52,14 @@ test "all short pairs get the textbook's answer, at every cut-off" {
 
 test "so do longer pairs" (measure: EditMeasure, a: Word, b: Word) {
   expect_plain_answers(measure, a, b)
+}
+
+test "so do pairs of thousands of items, at the cut-offs around their distance" {
+  set_time_limit(120s)
+  measure = each(edit_measures)
+  (a, b) = samples.long_pair(each(Likeness.all))
+  expected = plain.distance(measure, a, b)
+  expect distance(measure, a, b) == expected
+  expect distance_within(measure, a, b, expected) == expected
+  expect distance_within(measure, a, b, expected - 1) is none
 }

@@ -1,6 +1,6 @@
 import similarity { Measure, score, score_at_least }
 import ./plain
-import ./samples { Word, all_words }
+import ./samples { Likeness, Word, all_words }
 
 fn jaro_winkler(a: Str, b: Str) -> Text { score(:jaro_winkler, a.bytes, b.bytes).to_fixed(3) }
 
@@ -70,3 +70,9 @@ test "all short pairs get the textbook's score, with or without a cut-off" {
 }
 
 test "so do longer pairs" (a: Word, b: Word) { expect_sound_score(each(Measure.all), a, b) }
+
+test "so do pairs of thousands of items" {
+  set_time_limit(120s)
+  (a, b) = samples.long_pair(each(Likeness.all))
+  expect_sound_score(each(Measure.all), a, b)
+}
