@@ -5,13 +5,18 @@ pub module
 // A user's release would have to show that a `panic` here is never reached for its own items.
 must not panic
 
+part weighted
+
 import unicode
+import ./core/band
+import ./core/costs
 import ./core/cut_off
 import ./core/diagonals
 import ./core/jaro
 import ./core/jaro_textbook
 import ./core/measures
 import ./core/recurrence
+import ./core/refusals
 import ./lemmas/relabeling
 
 // One of `:levenshtein`, `:restricted_damerau`, `:damerau` and `:jaro_winkler`. `measure.is_metric`

@@ -1,7 +1,7 @@
 // The measures as textbooks give them, with no shortcuts. Nothing here calls the package.
 
 import big { Integer }
-import similarity { EditMeasure }
+import similarity { Costs, EditMeasure }
 
 // Wagner and Fischer's table, with Lowrance and Wagner's rule for swaps.
 pub fn distance<T: Equal>(measure: EditMeasure, a: [T], b: [T]) -> Int {
@@ -15,6 +15,27 @@ pub fn distance<T: Equal>(measure: EditMeasure, a: [T], b: [T]) -> Int {
         if measure is :damerau or (measure is :restricted_damerau and between == 0) {
           best = min(best, cells[k][l] + between + 1)
         }
+      }
+
+      cells[i + 1][j + 1] = best
+    }
+  }
+
+  cells[a.size][b.size]
+}
+
+// The same table with costs.
+pub fn weighted_distance<T: Equal>(costs: Costs, a: [T], b: [T]) -> Int {
+  var cells = List.filled_by(a.size + 1, i => {
+    List.filled_by(b.size + 1, j => i * costs.delete + j * costs.insert)
+  })
+
+  for i in 0..a.size {
+    for j in 0..b.size {
+      paired = cells[i][j] + if a[i] == b[j] { 0 } else { costs.replace }
+      var best = min(paired, min(cells[i][j + 1] + costs.delete, cells[i + 1][j] + costs.insert))
+      if costs.base is :restricted_damerau(cost) and i > 0 and j > 0 {
+        if a[i - 1] == b[j] and a[i] == b[j - 1] { best = min(best, cells[i - 1][j - 1] + cost) }
       }
 
       cells[i + 1][j + 1] = best

@@ -1,7 +1,7 @@
 // Inputs that the other tests share.
 
 import random
-import similarity { EditMeasure }
+import similarity { Costs, EditMeasure }
 
 pub const edit_measures: List<EditMeasure> = [:levenshtein, :restricted_damerau, :damerau]
 
@@ -57,4 +57,33 @@ fn edited(edit rng: random.Rng, take items: List<Letter>, edits: Size) -> List<L
   }
 
   items
+}
+
+pub fn levenshtein(insert: Int, delete: Int, replace: Int) -> Costs {
+  Costs { base: :levenshtein, insert, delete, replace }
+}
+
+pub fn with_swaps(insert: Int, delete: Int, replace: Int, swap: Int) -> Costs {
+  Costs { base: :restricted_damerau(swap), insert, delete, replace }
+}
+
+// Each edit is the cheapest in one of these, and the dearest in another.
+pub const varied_costs: List<Costs> = [
+  levenshtein(10, 10, 10),
+  levenshtein(1, 4, 9),
+  levenshtein(1000, 1000, 9),
+  with_swaps(10, 10, 10, 1),
+  with_swaps(1000, 1, 1000, 7),
+  with_swaps(3, 1000, 10, 15),
+  with_swaps(7, 5, 9, 1000),
+]
+
+pub type Cost = Int where 1 <= it <= 1000
+
+// Any costs that are in range, for a test to generate.
+pub data DrawnCosts { insert: Cost, delete: Cost, replace: Cost, swap: Cost? }
+
+pub fn DrawnCosts.costs(self) -> Costs {
+  cost = @swap else return levenshtein(@insert, @delete, @replace)
+  with_swaps(@insert, @delete, @replace, cost)
 }

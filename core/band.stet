@@ -1,0 +1,75 @@
+// Finds a weighted distance by filling in a band of the usual table, whose cell (row, column) holds
+// the distance from a[..row] to b[..column]. The diagonal search won't do, since it takes a round
+// for each unit of distance, and a cheap swap makes the values fall along a diagonal.
+//
+// Every route crosses the diagonals between the table's two corners. Straying one diagonal further
+// takes an insertion and a deletion more, so a limit on the cost keeps a route to a band. No edit
+// need cost more than those two, so a pair that's a few edits apart has a narrow band at any costs.
+
+import ./costs { CheckedCosts, Total }
+
+// Returns the distance if it's at most `max_distance`.
+pub fn search<T: Equal>(costs: CheckedCosts, a: [T], b: [T], max_distance: Int) -> Total? {
+  least = costs.resizing(b.size - a.size)
+  limit = min(max_distance, costs.worst(a.size, b.size))
+  if limit < least { return none }
+
+  // A close pair should be quick under a loose cut-off too, so the band starts narrow. Each try
+  // about doubles its width, so together they take about twice as long as the last one.
+  detour = costs.insert + costs.delete
+  var trial = min(limit, least + detour * ((b.size - a.size).abs() / 2 + 2))
+  while trial < limit {
+    if search_band(costs, a, b, trial) is some(distance) { return distance }
+    trial = min(limit, trial + (trial - least))
+  }
+
+  search_band(costs, a, b, limit)
+}
+
+// Returns the distance if it's at most `limit`. As in the diagonal search, the bounds here rest on
+// sizes alone, so that a user's release can show them for any items.
+fn search_band<T: Equal>(costs: CheckedCosts, a: [T], b: [T], limit: Total) -> Total? {
+  require costs.resizing(b.size - a.size) <= limit < 1 << 60
+
+  // A diagonal is numbered by its column minus its row.
+  goal = b.size - a.size
+  spare = (limit - costs.resizing(goal)) / (costs.insert + costs.delete)
+  (low, high) = (min(0, goal) - spare, max(0, goal) + spare)
+
+  // This stands for every value that's over the limit.
+  too_far: Total = limit + 1
+  var current = List.filled(b.size + 1, too_far), above = copy current, two_above = copy current
+  var last_in_range = 0
+  for row in 0..a.size + 1 {
+    swap(edit two_above, edit above)
+    swap(edit above, edit current)
+    (first, last) = (max(0, row + low), min(b.size, row + high))
+    for column in first..last + 1 {
+      var best = if row == 0 and column == 0 { 0 } else { too_far }
+      if column > first { best = min(best, current[column - 1] + costs.insert) }
+      if row > 0 and column < row + high { best = min(best, above[column] + costs.delete) }
+      if row > 0 and column > 0 {
+        best =
+          min(best, above[column - 1] + if a[row - 1] == b[column - 1] { 0 } else { costs.replace })
+      }
+
+      if costs.swap is some(cost) and ends_in_swap(a, b, row, column) {
+        best = min(best, two_above[column - 2] + cost)
+      }
+
+      current[column] = best
+      if best <= limit { last_in_range = row }
+    }
+
+    // A swap can step over one row that's out of range, but not two.
+    if row >= last_in_range + 2 { return none }
+  }
+
+  if current[b.size] <= limit { current[b.size] } else { none }
+}
+
+fn ends_in_swap<T: Equal>(a: [T], b: [T], row: Size, column: Size) -> Bool {
+  require row <= a.size, column <= b.size
+
+  row >= 2 and column >= 2 and a[row - 2] == b[column - 1] and a[row - 1] == b[column - 2]
+}
