@@ -95,7 +95,7 @@ spec fn textbook_score<T: Equal>(measure: Measure, a: [T], b: [T]) -> F64 {
 }
 
 // With this one division, 9 edits in 10 score exactly 0.1, which 1.0 - 0.9 isn't.
-fn share(part: Int, whole: Size) -> F64 {
+fn share(part: Int, whole: Int) -> F64 {
   if whole == 0 { 1.0 } else { F64(part) / F64(whole) }
 }
 

@@ -37,3 +37,18 @@ pub fn WeightedMeasure.distance<T: Equal>(self, a: [T], b: [T]) -> Int {
 pub fn WeightedMeasure.distance_within<T: Equal>(self, a: [T], b: [T], max_distance: Int) -> Int? {
   band.search(@costs, a, b, max_distance)
 }
+
+// Returns how alike `a` and `b` are, from 0 to 1, where only equal sequences get 1. That's
+// 1 - distance / the worst distance that sequences of their sizes can have.
+pub fn WeightedMeasure.score<T: Equal>(self, a: [T], b: [T]) -> F64 {
+  worst = @costs.worst(a.size, b.size)
+  share(worst - @distance(a, b), worst)
+}
+
+// Returns the score if it's at least `min_score`, and otherwise none.
+pub fn WeightedMeasure.score_at_least<T: Equal>(self, a: [T], b: [T], min_score: F64) -> F64? {
+  worst = @costs.worst(a.size, b.size)
+  needed = try cut_off.least_count(worst, min_score, saved => share(saved, worst))
+  cost = try @distance_within(a, b, worst - needed)
+  share(worst - cost, worst)
+}

@@ -1,9 +1,11 @@
 // Turns a cut-off on a score into one on a count.
 
+import ./costs { Total }
+
 // Returns the least count up to `most` whose score is at least `min_score`, given that a higher
 // count never scores less. Solving for the count instead could round the other way than the score
 // does, and so lose a pair that's right on the cut-off.
-pub fn least_count(most: Size, min_score: F64, score_of: fn(Size) -> F64) -> Size? {
+pub fn least_count(most: Total, min_score: F64, score_of: fn(Total) -> F64) -> Total? {
   claim if result is some(count) {
     count <= most
       and score_of(count) >= min_score

@@ -45,6 +45,12 @@ pub fn weighted_distance<T: Equal>(costs: Costs, a: [T], b: [T]) -> Int {
   cells[a.size][b.size]
 }
 
+// The score for a distance, where the worst is found by measuring two sequences that share nothing.
+pub fn weighted_score(costs: Costs, a_size: Size, b_size: Size, cost: Int) -> F64 {
+  worst = weighted_distance(costs, List.filled(a_size, 1), List.filled(b_size, 2))
+  if a_size + b_size == 0 { 1.0 } else { F64(worst - cost) / F64(worst) }
+}
+
 pub fn jaro_winkler<T: Equal>(a: [T], b: [T]) -> F64 {
   if a.is_empty() and b.is_empty() { return 1.0 }
   window = max(max(a.size, b.size) / 2 - 1, 0)
