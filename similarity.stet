@@ -8,13 +8,15 @@ must not panic
 part weighted
 
 import unicode
-import ./core/band
-import ./core/costs
+import ./core/band { Numbered }
+import ./core/chains { Chains }
+import ./core/costs { CheckedCosts }
 import ./core/cut_off
 import ./core/diagonals
 import ./core/jaro
 import ./core/jaro_textbook
 import ./core/measures
+import ./core/near_pairs
 import ./core/recurrence
 import ./core/refusals
 import ./lemmas/relabeling

@@ -8,17 +8,26 @@ pub type Base = costs.Base
 // A `base`, and what it costs to `insert`, `delete` and `replace`. Each cost is from 1 to 1,000.
 pub type Costs = costs.Costs
 
-// Tells which cost kept a weighted measure from being made.
+// Two items, and what replacing either by the other costs, from 1 to the ordinary cost to replace.
+pub type NearPair<T> = near_pairs.NearPair<T>
+
+// Tells which cost or pair kept a weighted measure from being made.
 pub type Refusal = refusals.Refusal
 
 // `:insert`, `:delete`, `:replace` or `:swap`.
 pub type EditKind = refusals.EditKind
 
 // A measure for lists, whose edits have costs. Make it once, and use it for many comparisons.
-pub type WeightedMeasure { costs: costs.CheckedCosts }
+pub type WeightedMeasure<T: Equal + Owned> { costs: CheckedCosts, paired: List<T>, chains: Chains }
 
-pub fn WeightedMeasure.new(edit_costs: Costs) -> WeightedMeasure fails Refusal {
-  WeightedMeasure { costs: costs.check(edit_costs) }
+// Fails if a cost is out of range, an item is paired with itself, or a pair is given two costs.
+pub fn WeightedMeasure.new<T: Equal + Owned + Copy>(
+  edit_costs: Costs,
+  pairs: [NearPair<T>],
+) -> WeightedMeasure<T> fails Refusal {
+  checked = costs.check(edit_costs)
+  (paired, links) = near_pairs.link(pairs, checked.replace)
+  WeightedMeasure { costs: checked, chains: Chains.new(paired.size, links), paired }
 }
 
 // Whether `distance` is a metric. It says nothing of scores.
@@ -26,29 +35,34 @@ pub fn WeightedMeasure.is_metric(self) -> Bool {
   @costs.swap is none and @costs.insert == @costs.delete
 }
 
-// Returns the least total cost of the base's edits that turn `a` into `b`.
-pub fn WeightedMeasure.distance<T: Equal>(self, a: [T], b: [T]) -> Int {
+// Returns the least total cost of the base's edits that turn `a` into `b`. Replacing one item by
+// another costs the cheapest chain of near pairs between them, or the ordinary cost if that's less.
+pub fn WeightedMeasure.distance(self, a: [T], b: [T]) -> Int {
   // The worst always works, so the search is only for something better.
   worst = @costs.worst(a.size, b.size)
   @distance_within(a, b, worst - 1) else worst
 }
 
 // Returns the distance if it's at most `max_distance`, which is a cost, and otherwise none.
-pub fn WeightedMeasure.distance_within<T: Equal>(self, a: [T], b: [T], max_distance: Int) -> Int? {
-  band.search(@costs, a, b, max_distance)
+pub fn WeightedMeasure.distance_within(self, a: [T], b: [T], max_distance: Int) -> Int? {
+  band.search(@costs, @chains, @numbered(a), @numbered(b), max_distance)
 }
 
 // Returns how alike `a` and `b` are, from 0 to 1, where only equal sequences get 1. That's
 // 1 - distance / the worst distance that sequences of their sizes can have.
-pub fn WeightedMeasure.score<T: Equal>(self, a: [T], b: [T]) -> F64 {
+pub fn WeightedMeasure.score(self, a: [T], b: [T]) -> F64 {
   worst = @costs.worst(a.size, b.size)
   share(worst - @distance(a, b), worst)
 }
 
 // Returns the score if it's at least `min_score`, and otherwise none.
-pub fn WeightedMeasure.score_at_least<T: Equal>(self, a: [T], b: [T], min_score: F64) -> F64? {
+pub fn WeightedMeasure.score_at_least(self, a: [T], b: [T], min_score: F64) -> F64? {
   worst = @costs.worst(a.size, b.size)
   needed = try cut_off.least_count(worst, min_score, saved => share(saved, worst))
   cost = try @distance_within(a, b, worst - needed)
   share(worst - cost, worst)
+}
+
+fn WeightedMeasure.numbered(self, items: [T]) -> Numbered<T> {
+  Numbered { items, numbers: items.map(item => near_pairs.number_of(@paired, item)) }
 }

@@ -1,6 +1,8 @@
 // Items whose `==` isn't plain sameness. The proofs aren't checked for these.
 
-import similarity { EditMeasure, Measure, distance, distance_within, score, score_at_least }
+import similarity {
+  EditMeasure, Measure, WeightedMeasure, distance, distance_within, score, score_at_least,
+}
 import ./plain
 import ./samples { Letter, Word }
 
@@ -41,4 +43,22 @@ test "but a metric's laws need one that's transitive" {
   (low, middle, high) = (notes([0]), notes([1]), notes([2]))
   expect distance(:levenshtein, low, middle) + distance(:levenshtein, middle, high) == 0
   expect distance(:levenshtein, low, high) == 1
+}
+
+test "a weighted measure takes any test for == too" (a: Word, b: Word) {
+  costs = samples.with_swaps(3, 4, 6, 2)
+  expect WeightedMeasure<Note>.new(costs, []).distance(notes(a), notes(b))
+    == plain.weighted_distance<Note>(costs, [], notes(a), notes(b))
+
+  // NaN equals no item, so its pair is never used.
+  pairs = [(-0.0, 1.0, 5), (0.0 / 0.0, 1.0, 1), (0.0, 0.0 / 0.0, 1)]
+  expect WeightedMeasure.new(costs, pairs).distance(floats(a), floats(b))
+    == plain.weighted_distance(costs, pairs, floats(a), floats(b))
+}
+
+test "two items that differ aren't free to replace, even if they equal the same paired item" {
+  pairs = [(Note { pitch: 1 }, Note { pitch: 9 }, 2)]
+  measure = WeightedMeasure.new(samples.levenshtein(5, 5, 5), pairs)
+  expect measure.distance(notes([0]), [Note { pitch: 10 }]) == 2
+  expect measure.distance(notes([0]), notes([2])) == 5
 }

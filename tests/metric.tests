@@ -1,7 +1,7 @@
 // Each measure's label is held against what the measure does.
 
-import similarity { Measure, distance, score }
-import ./samples { all_words, edit_measures }
+import similarity { Measure, WeightedMeasure, distance, score }
+import ./samples { DrawnCosts, all_words, edit_measures }
 
 expect Measure.all.filter(measure => measure.is_metric) == [:levenshtein, :damerau]
 
@@ -10,8 +10,8 @@ fn gap(measure: Measure, a: [u8], b: [u8]) -> F64 {
   if measure is :jaro_winkler { 1.0 - score(measure, a, b) } else { F64(distance(measure, a, b)) }
 }
 
-fn is_metric_on(measure: Measure, words: [List<u8>]) -> Bool {
-  gaps = words.map(a => words.map(b => gap(measure, a, b)))
+fn is_metric_on(words: [List<u8>], gap_of: fn([u8], [u8]) -> F64) -> Bool {
+  gaps = words.map(a => words.map(b => gap_of(a, b)))
   for i, from_a in gaps {
     for j, from_b in gaps {
       if from_a[j] != from_b[i] or (from_a[j] == 0.0) != (i == j) { return false }
@@ -26,7 +26,19 @@ fn is_metric_on(measure: Measure, words: [List<u8>]) -> Bool {
 
 test "a measure obeys a metric's laws on all short words exactly if it says so" {
   measure = each(Measure.all)
-  expect is_metric_on(measure, all_words("abc", 4)) == measure.is_metric
+  expect is_metric_on(all_words("abc", 4), (a, b) => gap(measure, a, b)) == measure.is_metric
+}
+
+test "a weighted measure's label goes by its base and two of its costs" (drawn: DrawnCosts) {
+  costs = similarity.Costs { ..drawn.costs(), delete: each(drawn.delete, drawn.insert) }
+  expect WeightedMeasure.new(costs, drawn.pairs()).is_metric()
+    == (costs.base is :levenshtein and costs.insert == costs.delete)
+}
+
+test "one with the label obeys the laws, whatever its costs and pairs" (drawn: DrawnCosts) {
+  costs = samples.levenshtein(drawn.insert, drawn.insert, drawn.replace)
+  measure = WeightedMeasure.new(costs, drawn.pairs())
+  expect is_metric_on(all_words("\u{0}\u{1}\u{2}\u{3}", 2), (a, b) => F64(measure.distance(a, b)))
 }
 
 fn is_detour_shorter(measure: Measure, a: Str, b: Str, c: Str) -> Bool {

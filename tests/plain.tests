@@ -1,7 +1,7 @@
 // The measures as textbooks give them, with no shortcuts. Nothing here calls the package.
 
 import big { Integer }
-import similarity { Costs, EditMeasure }
+import similarity { Costs, EditMeasure, NearPair }
 
 // Wagner and Fischer's table, with Lowrance and Wagner's rule for swaps.
 pub fn distance<T: Equal>(measure: EditMeasure, a: [T], b: [T]) -> Int {
@@ -24,15 +24,42 @@ pub fn distance<T: Equal>(measure: EditMeasure, a: [T], b: [T]) -> Int {
   cells[a.size][b.size]
 }
 
+// Returns each item that near pairs lead to from `start`, with the cost of its cheapest chain.
+fn chains_from<T: Equal + Copy>(pairs: [NearPair<T>], start: T) -> List<(T, Int)> {
+  var settled = List<(T, Int)>(), open: List<(T, Int)> = [(start, 0)]
+  while open.find_min_by(((_, cost)) => cost) is some(nearest) {
+    (item, so_far) = open.remove(nearest)
+    if settled.any(((other, _)) => other == item) { continue }
+    for (one, other, cost) in pairs {
+      if one == item { open.push((other, so_far + cost)) }
+      if other == item { open.push((one, so_far + cost)) }
+    }
+
+    settled.push((item, so_far))
+  }
+
+  settled
+}
+
 // The same table with costs.
-pub fn weighted_distance<T: Equal>(costs: Costs, a: [T], b: [T]) -> Int {
+pub fn weighted_distance<T: Equal + Copy>(
+  costs: Costs,
+  pairs: [NearPair<T>],
+  a: [T],
+  b: [T],
+) -> Int {
   var cells = List.filled_by(a.size + 1, i => {
     List.filled_by(b.size + 1, j => i * costs.delete + j * costs.insert)
   })
 
   for i in 0..a.size {
+    chains = chains_from(pairs, a[i])
     for j in 0..b.size {
-      paired = cells[i][j] + if a[i] == b[j] { 0 } else { costs.replace }
+      var paired = cells[i][j] + costs.replace
+      for (item, cost) in chains {
+        if item == b[j] { paired = min(paired, cells[i][j] + cost) }
+      }
+
       var best = min(paired, min(cells[i][j + 1] + costs.delete, cells[i + 1][j] + costs.insert))
       if costs.base is :restricted_damerau(cost) and i > 0 and j > 0 {
         if a[i - 1] == b[j] and a[i] == b[j - 1] { best = min(best, cells[i - 1][j - 1] + cost) }
@@ -47,7 +74,7 @@ pub fn weighted_distance<T: Equal>(costs: Costs, a: [T], b: [T]) -> Int {
 
 // The score for a distance, where the worst is found by measuring two sequences that share nothing.
 pub fn weighted_score(costs: Costs, a_size: Size, b_size: Size, cost: Int) -> F64 {
-  worst = weighted_distance(costs, List.filled(a_size, 1), List.filled(b_size, 2))
+  worst = weighted_distance<Int>(costs, [], List.filled(a_size, 1), List.filled(b_size, 2))
   if a_size + b_size == 0 { 1.0 } else { F64(worst - cost) / F64(worst) }
 }
 

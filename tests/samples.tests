@@ -1,7 +1,7 @@
 // Inputs that the other tests share.
 
 import random
-import similarity { Costs, EditMeasure }
+import similarity { Costs, EditMeasure, NearPair, WeightedMeasure }
 
 pub const edit_measures: List<EditMeasure> = [:levenshtein, :restricted_damerau, :damerau]
 
@@ -67,6 +67,8 @@ pub fn with_swaps(insert: Int, delete: Int, replace: Int, swap: Int) -> Costs {
   Costs { base: :restricted_damerau(swap), insert, delete, replace }
 }
 
+pub fn without_pairs(costs: Costs) -> WeightedMeasure<u8> { WeightedMeasure<u8>.new(costs, []) }
+
 // Each edit is the cheapest in one of these, and the dearest in another.
 pub const varied_costs: List<Costs> = [
   levenshtein(10, 10, 10),
@@ -80,10 +82,28 @@ pub const varied_costs: List<Costs> = [
 
 pub type Cost = Int where 1 <= it <= 1000
 
-// Any costs that are in range, for a test to generate.
-pub data DrawnCosts { insert: Cost, delete: Cost, replace: Cost, swap: Cost? }
+// Any costs and near pairs, for a test to generate.
+pub data DrawnCosts {
+  insert: Cost,
+  delete: Cost,
+  replace: Cost,
+  swap: Cost?,
+  wishes: List<(Letter, Letter, Cost)>,
+}
 
 pub fn DrawnCosts.costs(self) -> Costs {
   cost = @swap else return levenshtein(@insert, @delete, @replace)
   with_swaps(@insert, @delete, @replace, cost)
+}
+
+// Scales the pairs' costs into range, and leaves out the pairs that would still be refused.
+pub fn DrawnCosts.pairs(self) -> List<NearPair<u8>> {
+  var pairs = List<NearPair<u8>>(), seen = Set<(u8, u8)>()
+  for (one, other, cost) in @wishes {
+    if one != other and seen.add((min(one, other), max(one, other))) {
+      pairs.push((one, other, (cost * @replace).ceil_div(1000)))
+    }
+  }
+
+  pairs
 }

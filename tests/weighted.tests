@@ -1,11 +1,39 @@
 // Weighted measures on lists.
 
-import similarity { Costs, WeightedMeasure }
+import similarity { Costs, NearPair, WeightedMeasure }
 import ./plain
-import ./samples { DrawnCosts, Likeness, Word, all_words, levenshtein, varied_costs, with_swaps }
+import ./samples {
+  DrawnCosts, Likeness, Word, all_words, levenshtein, varied_costs, with_swaps, without_pairs,
+}
+
+type Syllable = whistle | slur | trill | buzz
+
+test "a chain of near pairs may beat the pair itself" {
+  measure = WeightedMeasure<Syllable>.new(levenshtein(10, 10, 10), [
+    (:whistle, :slur, 2),
+    (:slur, :trill, 3),
+    (:whistle, :trill, 9),
+  ])
+  expect measure.distance([:whistle, :buzz], [:trill, :buzz]) == 5
+  expect measure.score([:whistle, :buzz], [:trill, :buzz]) == 0.75
+  expect measure.distance([:whistle, :buzz], [:buzz, :buzz]) == 10
+  expect measure.is_metric()
+}
+
+test "a chain may be long, but never costs more than replacing" {
+  // The steps of this ladder are listed out of order.
+  pairs = List.filled_by(100, at => (at * 37 % 100, at * 37 % 100 + 1, 11))
+  measure = WeightedMeasure.new(levenshtein(1000, 1000, 1000), pairs)
+  for step in 0..=101 { expect measure.distance([step], [0]) == min(11 * step, 1000) }
+}
+
+test "paired items need nothing but equality" {
+  measure = WeightedMeasure.new(levenshtein(9, 9, 9), [(Set.of([1, 5]), Set.of([1]), 2)])
+  expect measure.distance([Set.of([1])], [Set.of([5, 1])]) == 2
+}
 
 test "inserting and deleting have their own costs, and together may beat replacing" {
-  measure = WeightedMeasure.new(levenshtein(1, 4, 9))
+  measure = without_pairs(levenshtein(1, 4, 9))
   (a, b, distance, score) = each(
     ("cat", "cats", 1, 15.0 / 16.0),
     ("cats", "cat", 4, 15.0 / 19.0),
@@ -19,7 +47,7 @@ test "inserting and deleting have their own costs, and together may beat replaci
 }
 
 test "a cut-off doesn't give up halfway through a cheap swap" {
-  measure = WeightedMeasure.new(with_swaps(10, 10, 10, 1))
+  measure = without_pairs(with_swaps(10, 10, 10, 1))
   (a, b) = ("abcdef".bytes, "badcfe".bytes)
   expect measure.distance(a, b) == 3
   expect measure.score(a, b) == 0.95
@@ -28,28 +56,33 @@ test "a cut-off doesn't give up halfway through a cheap swap" {
 }
 
 // Nothing is put between swapped items, however cheap that would be.
-expect WeightedMeasure.new(with_swaps(10, 10, 10, 1)).distance("ca".bytes, "abc".bytes) == 30
+expect without_pairs(with_swaps(10, 10, 10, 1)).distance("ca".bytes, "abc".bytes) == 30
 
 test "with every cost 1, a measure is its base" (a: Word, b: Word) {
   (base, costs) = each(
     (similarity.Measure.levenshtein, levenshtein(1, 1, 1)),
     (similarity.Measure.restricted_damerau, with_swaps(1, 1, 1, 1)),
   )
-  measure = WeightedMeasure.new(costs)
+  measure = without_pairs(costs)
   expect measure.distance(a, b) == similarity.distance(base, a, b)
   expect measure.score(a, b) == similarity.score(base, a, b)
 }
 
 test "a score's cut-off may be any float" {
-  measure = WeightedMeasure.new(each(varied_costs))
+  measure = without_pairs(each(varied_costs))
   word = each("", "same").bytes
   expect measure.score_at_least(word, word, each(1.0, 0.0, -1.0, -F64.infinity())) == 1.0
   expect measure.score_at_least(word, word, each(1.01, F64.infinity(), 0.0 / 0.0)) is none
 }
 
-fn expect_plain_answers<T: Equal>(costs: Costs, a: [T], b: [T]) {
-  measure = WeightedMeasure.new(costs)
-  distance = plain.weighted_distance(costs, a, b)
+fn expect_plain_answers<T: Equal + Owned + Copy>(
+  costs: Costs,
+  pairs: [NearPair<T>],
+  a: [T],
+  b: [T],
+) {
+  measure = WeightedMeasure.new(costs, pairs)
+  distance = plain.weighted_distance(costs, pairs, a, b)
   expect measure.distance(a, b) == distance
   for limit in [0, distance / 2, distance - 1, distance, distance + 1, 2 * distance] {
     found = measure.distance_within(a, b, limit)
@@ -68,17 +101,24 @@ test "all short pairs get the plain table's answers" {
   costs = each(varied_costs)
   words = all_words("abc", 4)
   for a in words {
-    for b in words { expect_plain_answers(costs, a, b) }
+    for b in words { expect_plain_answers<u8>(costs, [('a', 'b', 2)], a, b) }
   }
 }
 
 test "so do longer pairs, at any costs" (drawn: DrawnCosts, a: Word, b: Word) {
-  expect_plain_answers(drawn.costs(), a, b)
+  expect_plain_answers<u8>(drawn.costs(), drawn.pairs(), a, b)
 }
 
 test "so do pairs of thousands of items" {
   set_time_limit(120s)
   (a, b) = samples.long_pair(each(Likeness.all))
   costs = each(levenshtein(1, 4, 9), with_swaps(10, 10, 10, 1), with_swaps(1000, 30, 400, 250))
-  expect_plain_answers(costs, a, b)
+  expect_plain_answers<u8>(costs, [(0, 1, 1), (2, 1, 3)], a, b)
+}
+
+test "neither the pairs' order nor repeating them matters" (drawn: DrawnCosts, a: Word, b: Word) {
+  pairs = drawn.pairs()
+  turned = pairs.reversed().map(((one, other, cost)) => (other, one, cost))
+  expect WeightedMeasure.new(drawn.costs(), each(turned, turned + pairs)).distance(a, b)
+    == WeightedMeasure.new(drawn.costs(), pairs).distance(a, b)
 }
