@@ -5,7 +5,7 @@ pub module
 // A user's release would have to show that a `panic` here is never reached for its own items.
 must not panic
 
-part weighted
+part weighted, weighted_text
 
 import unicode
 import ./core/band { Numbered }

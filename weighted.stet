@@ -31,16 +31,12 @@ pub fn WeightedMeasure.new<T: Equal + Owned + Copy>(
 }
 
 // Whether `distance` is a metric. It says nothing of scores.
-pub fn WeightedMeasure.is_metric(self) -> Bool {
-  @costs.swap is none and @costs.insert == @costs.delete
-}
+pub fn WeightedMeasure.is_metric(self) -> Bool { @costs.is_metric() }
 
 // Returns the least total cost of the base's edits that turn `a` into `b`. Replacing one item by
 // another costs the cheapest chain of near pairs between them, or the ordinary cost if that's less.
 pub fn WeightedMeasure.distance(self, a: [T], b: [T]) -> Int {
-  // The worst always works, so the search is only for something better.
-  worst = @costs.worst(a.size, b.size)
-  @distance_within(a, b, worst - 1) else worst
+  weighted_distance(@costs, @chains, @numbered(a), @numbered(b))
 }
 
 // Returns the distance if it's at most `max_distance`, which is a cost, and otherwise none.
@@ -51,18 +47,50 @@ pub fn WeightedMeasure.distance_within(self, a: [T], b: [T], max_distance: Int) 
 // Returns how alike `a` and `b` are, from 0 to 1, where only equal sequences get 1. That's
 // 1 - distance / the worst distance that sequences of their sizes can have.
 pub fn WeightedMeasure.score(self, a: [T], b: [T]) -> F64 {
-  worst = @costs.worst(a.size, b.size)
-  share(worst - @distance(a, b), worst)
+  weighted_score(@costs, @chains, @numbered(a), @numbered(b))
 }
 
 // Returns the score if it's at least `min_score`, and otherwise none.
 pub fn WeightedMeasure.score_at_least(self, a: [T], b: [T], min_score: F64) -> F64? {
-  worst = @costs.worst(a.size, b.size)
-  needed = try cut_off.least_count(worst, min_score, saved => share(saved, worst))
-  cost = try @distance_within(a, b, worst - needed)
-  share(worst - cost, worst)
+  weighted_score_at_least(@costs, @chains, @numbered(a), @numbered(b), min_score)
 }
 
 fn WeightedMeasure.numbered(self, items: [T]) -> Numbered<T> {
   Numbered { items, numbers: items.map(item => near_pairs.number_of(@paired, item)) }
+}
+
+// The measures for lists and for texts share the rest.
+
+fn weighted_distance<T: Equal>(
+  edit_costs: CheckedCosts,
+  near: Chains,
+  a: Numbered<T>,
+  b: Numbered<T>,
+) -> Int {
+  // The worst always works, so the search is only for something better.
+  worst = edit_costs.worst(a.items.size, b.items.size)
+  band.search(edit_costs, near, a, b, worst - 1) else worst
+}
+
+fn weighted_score<T: Equal>(
+  edit_costs: CheckedCosts,
+  near: Chains,
+  a: Numbered<T>,
+  b: Numbered<T>,
+) -> F64 {
+  worst = edit_costs.worst(a.items.size, b.items.size)
+  share(worst - weighted_distance(edit_costs, near, a, b), worst)
+}
+
+fn weighted_score_at_least<T: Equal>(
+  edit_costs: CheckedCosts,
+  near: Chains,
+  a: Numbered<T>,
+  b: Numbered<T>,
+  min_score: F64,
+) -> F64? {
+  worst = edit_costs.worst(a.items.size, b.items.size)
+  needed = try cut_off.least_count(worst, min_score, saved => share(saved, worst))
+  cost = try band.search(edit_costs, near, a, b, worst - needed)
+  share(worst - cost, worst)
 }

@@ -31,6 +31,8 @@ fn in_range(kind: EditKind, cost: Int) -> Cost {
   Cost.of(cost) else fail Refusal.cost_out_of_range(kind)
 }
 
+pub fn CheckedCosts.is_metric(self) -> Bool { @swap is none and @insert == @delete }
+
 // The least that it costs to make a sequence longer by `growth` items, which may be negative.
 pub fn CheckedCosts.resizing(self, growth: Int) -> Total {
   require -Size.max_items() <= growth <= Size.max_items()

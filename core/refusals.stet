@@ -8,6 +8,7 @@ pub type Refusal =
   | pair_cost_out_of_range(pair: Size)
   | paired_with_itself(pair: Size)
   | conflicting_costs(pair: Size)
+  | not_one_character(pair: Size)
 
 pub Refusal is Shown {
   fn text(self) -> Text {
@@ -17,6 +18,7 @@ pub Refusal is Shown {
         "the cost of the pair at index {at} isn't from 1 to the cost to replace"
       :paired_with_itself(at) => "the pair at index {at} has the same item on both sides"
       :conflicting_costs(at) => "the pair at index {at} repeats an earlier pair at another cost"
+      :not_one_character(at) => "a side of the pair at index {at} isn't exactly one character"
     }
   }
 }

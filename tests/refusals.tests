@@ -1,6 +1,6 @@
 // What keeps a weighted measure from being made.
 
-import similarity { NearPair, Refusal, WeightedMeasure }
+import similarity { NearPair, Refusal, WeightedMeasure, WeightedTextMeasure }
 import ./samples { levenshtein, with_swaps, without_pairs }
 
 test "a cost that's out of range is named" {
@@ -44,7 +44,36 @@ test "it may be repeated at the same cost, even if a chain is cheaper" {
     == 2
 }
 
+fn for_text(pairs: [NearPair<Text>]) -> WeightedTextMeasure {
+  WeightedTextMeasure.new(levenshtein(10, 10, 10), pairs)
+}
+
+test "a measure for text is refused for the same reasons" {
+  expect WeightedTextMeasure.new(levenshtein(-1, 10, 10), []) fails :cost_out_of_range(:insert)
+  expect WeightedTextMeasure.new(levenshtein(10, 1001, 10), []) fails :cost_out_of_range(:delete)
+  expect for_text([("a", "s", 11)]) fails :pair_cost_out_of_range(0)
+  expect for_text([("a", "a", 6)]) fails :paired_with_itself(0)
+  expect for_text([("a", "s", 6), ("s", "a", 5)]) fails :conflicting_costs(1)
+  expect for_text([("a", "s", 6), ("s", "a", 6)]).distance("a", "s") == 6
+}
+
+test "and for a side that isn't exactly one character" {
+  side = each("ph", "", "🇳🇿🇦🇺")
+  expect for_text([("a", "s", 6), (side, "f", 3)]) fails :not_one_character(1)
+  expect for_text([("f", side, 3)]) fails :not_one_character(0)
+}
+
+test "one character may be several code points" {
+  side = each("🇳🇿", "e\u{301}", "\r\n")
+  expect for_text([(side, "🇦🇺", 3)]).distance("a{side}b", "a🇦🇺b") == 3
+}
+
 test "a refusal's message says which pair is at fault" {
-  refusal = each(Refusal.pair_cost_out_of_range(7), :paired_with_itself(7), :conflicting_costs(7))
+  refusal = each(
+    Refusal.pair_cost_out_of_range(7),
+    :paired_with_itself(7),
+    :conflicting_costs(7),
+    :not_one_character(7),
+  )
   expect "{refusal}".contains("the pair at index 7")
 }

@@ -1,8 +1,8 @@
 import random
-import similarity { Measure, characters, text_distance, text_score }
+import similarity { Measure, NearPair, WeightedTextMeasure, characters, text_distance, text_score }
 import unicode
 import ./plain
-import ./samples { edit_measures }
+import ./samples { DrawnCosts, edit_measures }
 
 expect text_distance(:levenshtein, "kitten", "sitting") == 3
 expect text_distance(:damerau, "日本語", "本日語") == 1
@@ -50,6 +50,9 @@ table Piece | text: Str {
   accent    | "\u{301}"
   half_flag | "🇳"
 }
+
+// This is short enough for the plain table.
+type Pieces = List<Piece> where it.size <= 300
 
 fn text_of(pieces: [Piece]) -> Text { pieces.map(piece => piece.text).join("") }
 
@@ -99,4 +102,26 @@ test "long texts are measured as their characters are" (seed: u32, a: List<Piece
 test "splitting a text loses nothing" (pieces: List<Piece>, other: Text) {
   text = text_of(pieces) + other
   expect characters(text).join("") == text
+}
+
+test "a weighted measure gives the plain table's answers" (
+  drawn: DrawnCosts,
+  in_a: Pieces,
+  in_b: Pieces,
+) {
+  sides = ["a", "a\u{301}", "\r", "\r\n"]
+  pairs: List<NearPair<Text>> =
+    drawn.pairs().map(((one, other, cost)) => ("{sides[one]}", "{sides[other]}", cost))
+  measure = WeightedTextMeasure.new(drawn.costs(), pairs)
+  (a, b) = (text_of(in_a), text_of(in_b))
+  (a_items, b_items) = (characters(a).map(item => "{item}"), characters(b).map(item => "{item}"))
+  distance = plain.weighted_distance(drawn.costs(), pairs, a_items, b_items)
+  expect measure.distance(a, b) == distance
+  expect measure.distance_within(a, b, distance) == distance
+  expect measure.distance_within(a, b, distance - 1) is none
+
+  score = plain.weighted_score(drawn.costs(), a_items.size, b_items.size, distance)
+  expect measure.score(a, b) == score
+  expect measure.score_at_least(a, b, score) == score
+  expect measure.score_at_least(a, b, score.nextafter(2.0)) is none
 }

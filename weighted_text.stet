@@ -1,0 +1,55 @@
+// Weighted measures for texts.
+
+part of similarity
+
+// A `WeightedMeasure` whose items are a text's `characters`. Unlike other items, those can be
+// hashed, so a call takes no longer however many are `paired`.
+pub type WeightedTextMeasure { costs: CheckedCosts, paired: Set<Text>, chains: Chains }
+
+// Fails where `WeightedMeasure.new` would, or if a side of a pair isn't exactly one character.
+pub fn WeightedTextMeasure.new(edit_costs: Costs, pairs: [NearPair<Text>]) -> WeightedTextMeasure
+    fails Refusal {
+  for at, (one, other, _) in pairs {
+    if characters(one).size != 1 or characters(other).size != 1 { fail :not_one_character(at) }
+  }
+
+  measure = WeightedMeasure.new(edit_costs, pairs)
+  WeightedTextMeasure {
+    costs: measure.costs,
+    paired: Set.of(measure.paired),
+    chains: take measure.chains,
+  }
+}
+
+// Whether `distance` is a metric. It says nothing of scores.
+pub fn WeightedTextMeasure.is_metric(self) -> Bool { @costs.is_metric() }
+
+// Returns the least total cost of the base's edits that turn a's characters into b's.
+pub fn WeightedTextMeasure.distance(self, a: Str, b: Str) -> Int {
+  weighted_distance(@costs, @chains, @numbered(characters(a)), @numbered(characters(b)))
+}
+
+// Returns the distance if it's at most `max_distance`, which is a cost, and otherwise none.
+pub fn WeightedTextMeasure.distance_within(self, a: Str, b: Str, max_distance: Int) -> Int? {
+  band.search(@costs, @chains, @numbered(characters(a)), @numbered(characters(b)), max_distance)
+}
+
+// Returns how alike the texts' characters are, from 0 to 1, as `WeightedMeasure.score` does.
+pub fn WeightedTextMeasure.score(self, a: Str, b: Str) -> F64 {
+  weighted_score(@costs, @chains, @numbered(characters(a)), @numbered(characters(b)))
+}
+
+// Returns the score if it's at least `min_score`, and otherwise none.
+pub fn WeightedTextMeasure.score_at_least(self, a: Str, b: Str, min_score: F64) -> F64? {
+  weighted_score_at_least(
+    @costs,
+    @chains,
+    @numbered(characters(a)),
+    @numbered(characters(b)),
+    min_score,
+  )
+}
+
+fn WeightedTextMeasure.numbered(self, items: [Str]) -> Numbered<Str> {
+  Numbered { items, numbers: items.map(item => @paired.position(item) else near_pairs.unpaired) }
+}
