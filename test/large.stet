@@ -2,7 +2,10 @@
 // would take most of an hour, so the time limit catches a shortcut that has stopped working.
 
 import random
-import similarity { EditMeasure, Measure, distance, distance_within, score, score_at_least }
+import similarity {
+  Costs, EditMeasure, Measure, NearPair, WeightedMeasure, WeightedTextMeasure, distance,
+  distance_within, score, score_at_least,
+}
 import tasks
 
 const million = 1_000_000
@@ -60,6 +63,13 @@ fn main() {
   check_text_cut_offs("ASCII", "a", "b")
   check_text_cut_offs("non-ASCII", "é", "日")
   check_text_cut_offs("mixed", "a", "日")
+
+  check_keyboard()
+  check_many_pairs()
+  for (insert, delete, replace) in [(10, 10, 10), (1, 1000, 1000), (1000, 1, 1), (1, 1, 1000)] {
+    check_costs(Costs { base: :levenshtein, insert, delete, replace }, long, unlike)
+    check_costs(Costs { base: :restricted_damerau(swap: 1), insert, delete, replace }, long, unlike)
+  }
 }
 
 // The two texts are as long as each other and share nothing, so only stopping early is quick.
@@ -78,4 +88,64 @@ fn check_text_cut_offs(kind: Str, in_a: Str, in_b: Str) {
       () => similarity.text_score_at_least(measure, a, b, 0.99999) is none,
     )
   }
+}
+
+const typing = Costs { base: :restricted_damerau(swap: 7), insert: 10, delete: 10, replace: 10 }
+
+fn check_keyboard() {
+  keyboard = WeightedTextMeasure.new(typing, [("a", "s", 6)])
+  text = "abcd".repeat(250_000)
+  slipped = "sbcd{"abcd".repeat(249_998)}sbcd"
+  check("keyboard, alike", () => keyboard.distance(text, slipped) == 12)
+  check("keyboard, cut off", () => keyboard.distance_within(text, "z".repeat(million), 30) is none)
+}
+
+// However lopsided the costs are, a few edits take only a narrow band of the table.
+fn check_costs(costs: Costs, long: [Int], unlike: [Int]) {
+  name = "{costs.base} at {costs.insert}, {costs.delete}, {costs.replace}"
+  measure = WeightedMeasure.new(costs, [(1, 2, 1)])
+  replacing = min(costs.replace, costs.insert + costs.delete)
+
+  // This takes three insertions, a replacement and two deletions.
+  alike = unlike[..3] + long[..500_000] + [99] + long[500_001..million - 2]
+  few = 3 * costs.insert + replacing + 2 * costs.delete
+  check("{name}, alike", () => measure.distance(long, alike) == few)
+  check("{name}, loose cut-off", () => measure.distance_within(long, alike, million) == few)
+  check("{name}, cut off", () => measure.distance_within(long, unlike, 5000) is none)
+  check("{name}, score cut off", () => measure.score_at_least(long, unlike, 0.999) is none)
+  check("{name}, long and short", () => measure.score(long, unlike[..10]) == 0.0)
+  check("{name}, short and long", () => measure.score(unlike[..10], long) == 0.0)
+  check(
+    "{name}, worst case",
+    () => measure.distance(long[..5000], unlike[..5000]) == 5000 * replacing,
+  )
+}
+
+fn ideograph(number: Int) -> Text { "{Char.of(u32(0x4e00 + number)) else panic("out of range")}" }
+
+fn check_many_pairs() {
+  // Each of 300 items in a ring is paired with the next 16 or 17, at the square of their gap.
+  ring: List<NearPair<Text>> = List.filled_by(5000, at => {
+    gap = at / 300 + 1
+    (ideograph(at % 300), ideograph((at + gap) % 300), gap * gap)
+  })
+
+  costs = Costs { base: :levenshtein, insert: 1000, delete: 1000, replace: 1000 }
+  start = Clock.monotonic()
+  (for_lists, for_text) = (WeightedMeasure.new(costs, ring), WeightedTextMeasure.new(costs, ring))
+  making = Clock.monotonic() - start
+  check("5,000 pairs, made twice in {making}", () => making < 1s)
+
+  middle = List.filled_by(million, at => ideograph(at % 400))
+  a = [ideograph(0)] + middle + [ideograph(0)]
+  b = [ideograph(150)] + middle + [ideograph(7)]
+  (a_text, b_text) = (a.join(""), b.join(""))
+  check("5,000 pairs, lists", () => for_lists.distance(a, b) == 157)
+  check("5,000 pairs, text", () => for_text.distance(a_text, b_text) == 157)
+
+  twos = List.filled_by(5000, at => (ideograph(2 * at), ideograph(2 * at + 1), 3))
+  check("5,000 pairs among 10,000 items", () => {
+    measure = WeightedTextMeasure.new(costs, twos) catch _ { return false }
+    measure.distance(ideograph(9999), ideograph(9998)) == 3
+  })
 }
