@@ -1,6 +1,6 @@
 // A program that uses the package, to correct some typing and to compare birdsongs.
 
-import similarity { Measure }
+import similarity { Costs, Measure, NearPair, WeightedTextMeasure }
 
 const dictionary: List<Text> = ["believe", "deceive", "naïve", "native", "receive", "relieve"]
 
@@ -16,10 +16,29 @@ fn corrections(typed: Str) -> List<Text> {
   near.sorted().map(((edits, word)) => "{word} ({edits})")
 }
 
+const key_rows: List<Text> = ["qwertyuiop", "asdfghjkl", "zxcvbnm"]
+
+// Hitting the next key in a row, or two keys in the wrong order, is likelier than other slips.
+fn keyboard_measure() -> WeightedTextMeasure {
+  var neighbors = List<NearPair<Text>>()
+  for row in key_rows {
+    keys = similarity.characters(row)
+    for at in 1..keys.size { neighbors.push((keys[at - 1], keys[at], 6)) }
+  }
+
+  costs = Costs { base: :restricted_damerau(swap: 7), insert: 10, delete: 10, replace: 10 }
+  WeightedTextMeasure.new(costs, neighbors)
+}
+
 type Syllable = whistle | trill | buzz | chip
 
 fn main() {
   for typed in ["recieve", "naive"] { Console.print("{typed}: {corrections(typed).join(", ")}") }
+
+  keyboard = keyboard_measure()
+  for word in ["cat", "cut"] {
+    Console.print("cst is {keyboard.distance("cst", word)} from {word} by keyboard costs")
+  }
 
   dawn: List<Syllable> = [:whistle, :whistle, :trill, :buzz, :chip, :chip]
   dusk: List<Syllable> = [:whistle, :whistle, :buzz, :whistle, :trill, :chip, :chip]
