@@ -1,21 +1,30 @@
 // Finds the cheapest chain of near pairs between every two items. Here an item is just its number.
 
-import ./costs { Cost, max_cost }
+import ./linking { Link, agree, cheapest, direct, unlinked }
 import ./refusals { Refusal }
 
-// A near pair, by its items' numbers.
-pub data Link { first: Size, second: Size, cost: Cost }
-
-// Stands for no chain, or for one that costs more than any replacement.
-pub const unlinked: u16 = u16(max_cost + 1)
-
-pub type Chains { rows: List<List<u16>> }
+pub type Chains { pub readonly rows: List<List<u16>>, pub readonly links: ProofOnly<List<Link>> }
+  claim is_square(@rows) and holds_cheapest(@rows, @links, @rows.size) and agree(@links)
 
 // Takes links between the numbers below `size`, and fails if two of them disagree.
 pub fn Chains.new(size: Size, links: [Link]) -> Chains fails Refusal {
+  proved require every link in links { link.first < size and link.second < size }
+  claim succeeds == agree(links)
+  claim if succeeds { result.rows.size == size and result.links == links }
+
   var rows = direct_costs(size, links)
-  for via in 0..size { allow_via(edit rows, via) }
-  Chains { rows }
+  for via in 0..size {
+    invariant rows.size == size and is_square(rows)
+    invariant holds_cheapest(rows, links, via)
+
+    prove every from in 0..size { rows[via][from] == rows[from][via] } by {
+      linking.symmetric(links, via, from, via)
+    }
+
+    allow_via(edit rows, via)
+  }
+
+  Chains { rows, links: proof_only(links) }
 }
 
 // An item that's in no pair has a number that's outside the table.
@@ -23,10 +32,35 @@ pub fn Chains.cost(self, from: Int, to: Int) -> u16 {
   if @rows.get(from) is some(row) and row.get(to) is some(cost) { cost } else { unlinked }
 }
 
+spec fn is_square(rows: [List<u16>]) -> Bool {
+  every from in 0..rows.size { rows[from].size == rows.size }
+}
+
+spec fn holds_cheapest(rows: [List<u16>], links: [Link], vias: Int) -> Bool {
+  every from in 0..rows.size {
+    every to in 0..rows[from].size { rows[from][to] == cheapest(links, vias, from, to) }
+  }
+}
+
 fn direct_costs(size: Size, links: [Link]) -> List<List<u16>> {
-  var rows = List.filled(size, List.filled(size, unlinked))
-  for item in 0..size { rows[item][item] = 0 }
+  proved require every link in links { link.first < size and link.second < size }
+  claim succeeds == agree(links)
+  claim if succeeds { result.size == size and is_square(result) }
+  claim if succeeds { holds_cheapest(result, links, 0) }
+
+  var rows = List.filled_by(size, from => List.filled_by(size, to => if from == to {
+    u16(0)
+  } else {
+    unlinked
+  }))
+
   for at, link in links {
+    invariant rows.size == size and is_square(rows)
+    invariant agree(links[..at])
+    invariant every from in 0..size {
+      every to in 0..size { rows[from][to] == direct(links, at, from, to) }
+    }
+
     earlier = rows[link.first][link.second]
     if earlier != unlinked and earlier != link.cost { fail Refusal.conflicting_costs(at) }
     rows[link.first][link.second] = u16(link.cost)
@@ -36,15 +70,37 @@ fn direct_costs(size: Size, links: [Link]) -> List<List<u16>> {
   rows
 }
 
-// Lets chains pass through one more item, as in Floyd and Warshall's method.
+// Lets chains pass through one more item, as in Floyd and Warshall's method. The table is
+// symmetric, so that item's row gives the costs both to it and onward from it.
 fn allow_via(edit rows: List<List<u16>>, via: Size) {
+  spec before = old rows
+
+  proved require via < rows.size, every row in rows { row.size == rows.size }
+  claim rows.size == before.size and is_square(rows)
+  claim every from in 0..rows.size {
+    is_shortened(rows[from], before[from], before[via][from], before[via])
+  }
+
   onward = copy rows[via]
   for from in 0..rows.size {
+    invariant rows.size == before.size and is_square(rows)
+    invariant every done in 0..from { is_shortened(rows[done], before[done], onward[done], onward) }
+    invariant every left in from..rows.size { rows[left] == before[left] }
+
     // Thousands of items that are paired off in twos would be slow without this test.
     if onward[from] < unlinked { shorten(edit rows[from], onward[from], onward) }
   }
 }
 
+spec fn is_shortened(row: [u16], before: [u16], to_via: u16, onward: [u16]) -> Bool {
+  row.size == before.size == onward.size and every to in 0..row.size {
+    if before[to] <= unlinked { row[to] == min(Int(before[to]), Int(to_via) + onward[to]) }
+  }
+}
+
 fn shorten(edit row: [u16], to_via: u16, onward: [u16]) {
+  require row.size == onward.size
+  claim is_shortened(row, old row, to_via, onward)
+
   for to in 0..row.size { row[to] = u16(min(Int(row[to]), Int(to_via) + onward[to])) }
 }

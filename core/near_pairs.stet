@@ -1,7 +1,7 @@
 // Checks a caller's near pairs, and numbers their items.
 
-import ./chains { Link }
 import ./costs { Cost }
+import ./linking { Link }
 import ./refusals { Refusal }
 
 // Two items, and what replacing either by the other costs.

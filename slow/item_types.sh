@@ -15,7 +15,8 @@ expected="0.5 0
 0.75 0.75
 0.75 0.75
 0.9166666666666666 0.9166666666666666
-1 true"
+1 true
+4 true 0.9 0.9"
 status=0
 must="must not panic"
 
@@ -24,7 +25,7 @@ check() {
   cat > src/main.stet <<END
 $must
 
-import local/similarity { Measure }
+import local/similarity { Costs, Measure, WeightedMeasure }
 
 $4
 
@@ -38,6 +39,12 @@ fn main() {
 
   is_far = similarity.distance_within(:levenshtein, a, b, 1) is none
   Console.print("{similarity.distance(:damerau, a, b)} {is_far}")
+
+  costs = Costs { base: :restricted_damerau(swap: 7), insert: 10, delete: 10, replace: 10 }
+  weighted = WeightedMeasure.new(costs, [(a[0], a[1], 2), (a[1], a[0], 2)])
+  is_costly = weighted.distance_within(a, b, 3) is none
+  cut = weighted.score_at_least(a, b, 0.6) else 0.0
+  Console.print("{weighted.distance(a, b)} {is_costly} {weighted.score(a, b)} {cut}")
 }
 END
   if stet release > log 2>&1 && test "$(out/main)" = "$expected"; then

@@ -11,7 +11,7 @@ cp "$package/package.stet" .
 cat > src/main.stet <<'END'
 must not panic
 
-import local/similarity
+import local/similarity { Costs, WeightedMeasure, WeightedTextMeasure }
 
 type Note { pitch: F64 }
 
@@ -30,6 +30,13 @@ fn main() {
 
   words: List<Text> = ["to", "be"]
   Console.print("{similarity.score(:levenshtein, words, words[1..])}")
+
+  costs = Costs { base: :restricted_damerau(swap: 7), insert: 10, delete: 10, replace: 10 }
+  (low, high) = (Note { pitch: 1.0 }, Note { pitch: 2.0 })
+  Console.print("{WeightedMeasure.new(costs, [(low, high, 3)]).distance([low], [high])}")
+  by_contour = WeightedMeasure.new(costs, [(contours[0], contours[1], 4)])
+  Console.print("{by_contour.score(contours[..1], contours[1..])}")
+  Console.print("{WeightedTextMeasure.new(costs, [("a", "s", 6)]).distance("cst", "cat")}")
 }
 END
 stet add "$package" local/similarity
@@ -38,4 +45,7 @@ test "$(out/main)" = "1
 1
 1
 0
-0.5"
+0.5
+3
+0.6
+6"
