@@ -8,15 +8,16 @@ must not panic
 part weighted, weighted_text
 
 import unicode
-import ./core/band { Numbered }
+import ./core/band
 import ./core/chains { Chains }
+import ./core/comparisons { Comparison }
 import ./core/costs { CheckedCosts }
 import ./core/cut_off
 import ./core/diagonals
 import ./core/jaro
 import ./core/jaro_textbook
 import ./core/measures
-import ./core/near_pairs
+import ./core/near_pairs { unpaired }
 import ./core/recurrence
 import ./core/refusals
 import ./lemmas/relabeling

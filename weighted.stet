@@ -36,61 +36,54 @@ pub fn WeightedMeasure.is_metric(self) -> Bool { @costs.is_metric() }
 // Returns the least total cost of the base's edits that turn `a` into `b`. Replacing one item by
 // another costs the cheapest chain of near pairs between them, or the ordinary cost if that's less.
 pub fn WeightedMeasure.distance(self, a: [T], b: [T]) -> Int {
-  weighted_distance(@costs, @chains, @numbered(a), @numbered(b))
+  weighted_distance(@comparison(a, b))
 }
 
 // Returns the distance if it's at most `max_distance`, which is a cost, and otherwise none.
 pub fn WeightedMeasure.distance_within(self, a: [T], b: [T], max_distance: Int) -> Int? {
-  band.search(@costs, @chains, @numbered(a), @numbered(b), max_distance)
+  band.search(@comparison(a, b), max_distance)
 }
 
 // Returns how alike `a` and `b` are, from 0 to 1, where only equal sequences get 1. That's
 // 1 - distance / the worst distance that sequences of their sizes can have.
-pub fn WeightedMeasure.score(self, a: [T], b: [T]) -> F64 {
-  weighted_score(@costs, @chains, @numbered(a), @numbered(b))
-}
+pub fn WeightedMeasure.score(self, a: [T], b: [T]) -> F64 { weighted_score(@comparison(a, b)) }
 
 // Returns the score if it's at least `min_score`, and otherwise none.
 pub fn WeightedMeasure.score_at_least(self, a: [T], b: [T], min_score: F64) -> F64? {
-  weighted_score_at_least(@costs, @chains, @numbered(a), @numbered(b), min_score)
+  weighted_score_at_least(@comparison(a, b), min_score)
 }
 
-fn WeightedMeasure.numbered(self, items: [T]) -> Numbered<T> {
-  Numbered { items, numbers: items.map(item => near_pairs.number_of(@paired, item)) }
+fn WeightedMeasure.comparison(self, a: [T], b: [T]) -> Comparison<T> {
+  Comparison {
+    costs: @costs,
+    chains: @chains,
+    a,
+    b,
+    a_numbers: @numbers(a),
+    b_numbers: @numbers(b),
+  }
+}
+
+fn WeightedMeasure.numbers(self, items: [T]) -> List<Int> {
+  items.map(item => @paired.find(item) else unpaired)
 }
 
 // The measures for lists and for texts share the rest.
 
-fn weighted_distance<T: Equal>(
-  edit_costs: CheckedCosts,
-  near: Chains,
-  a: Numbered<T>,
-  b: Numbered<T>,
-) -> Int {
+fn weighted_distance<T: Equal>(given: Comparison<T>) -> Int {
   // The worst always works, so the search is only for something better.
-  worst = edit_costs.worst(a.items.size, b.items.size)
-  band.search(edit_costs, near, a, b, worst - 1) else worst
+  worst = given.costs.worst(given.a.size, given.b.size)
+  band.search(given, worst - 1) else worst
 }
 
-fn weighted_score<T: Equal>(
-  edit_costs: CheckedCosts,
-  near: Chains,
-  a: Numbered<T>,
-  b: Numbered<T>,
-) -> F64 {
-  worst = edit_costs.worst(a.items.size, b.items.size)
-  share(worst - weighted_distance(edit_costs, near, a, b), worst)
+fn weighted_score<T: Equal>(given: Comparison<T>) -> F64 {
+  worst = given.costs.worst(given.a.size, given.b.size)
+  share(worst - weighted_distance(given), worst)
 }
 
-fn weighted_score_at_least<T: Equal>(
-  edit_costs: CheckedCosts,
-  near: Chains,
-  a: Numbered<T>,
-  b: Numbered<T>,
-  min_score: F64,
-) -> F64? {
-  worst = edit_costs.worst(a.items.size, b.items.size)
+fn weighted_score_at_least<T: Equal>(given: Comparison<T>, min_score: F64) -> F64? {
+  worst = given.costs.worst(given.a.size, given.b.size)
   needed = try cut_off.least_count(worst, min_score, saved => share(saved, worst))
-  cost = try band.search(edit_costs, near, a, b, worst - needed)
+  cost = try band.search(given, worst - needed)
   share(worst - cost, worst)
 }

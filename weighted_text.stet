@@ -26,30 +26,35 @@ pub fn WeightedTextMeasure.is_metric(self) -> Bool { @costs.is_metric() }
 
 // Returns the least total cost of the base's edits that turn a's characters into b's.
 pub fn WeightedTextMeasure.distance(self, a: Str, b: Str) -> Int {
-  weighted_distance(@costs, @chains, @numbered(characters(a)), @numbered(characters(b)))
+  weighted_distance(@comparison(characters(a), characters(b)))
 }
 
 // Returns the distance if it's at most `max_distance`, which is a cost, and otherwise none.
 pub fn WeightedTextMeasure.distance_within(self, a: Str, b: Str, max_distance: Int) -> Int? {
-  band.search(@costs, @chains, @numbered(characters(a)), @numbered(characters(b)), max_distance)
+  band.search(@comparison(characters(a), characters(b)), max_distance)
 }
 
 // Returns how alike the texts' characters are, from 0 to 1, as `WeightedMeasure.score` does.
 pub fn WeightedTextMeasure.score(self, a: Str, b: Str) -> F64 {
-  weighted_score(@costs, @chains, @numbered(characters(a)), @numbered(characters(b)))
+  weighted_score(@comparison(characters(a), characters(b)))
 }
 
 // Returns the score if it's at least `min_score`, and otherwise none.
 pub fn WeightedTextMeasure.score_at_least(self, a: Str, b: Str, min_score: F64) -> F64? {
-  weighted_score_at_least(
-    @costs,
-    @chains,
-    @numbered(characters(a)),
-    @numbered(characters(b)),
-    min_score,
-  )
+  weighted_score_at_least(@comparison(characters(a), characters(b)), min_score)
 }
 
-fn WeightedTextMeasure.numbered(self, items: [Str]) -> Numbered<Str> {
-  Numbered { items, numbers: items.map(item => @paired.position(item) else near_pairs.unpaired) }
+fn WeightedTextMeasure.comparison(self, a: [Str], b: [Str]) -> Comparison<Str> {
+  Comparison {
+    costs: @costs,
+    chains: @chains,
+    a,
+    b,
+    a_numbers: @numbers(a),
+    b_numbers: @numbers(b),
+  }
+}
+
+fn WeightedTextMeasure.numbers(self, items: [Str]) -> List<Int> {
+  items.map(item => @paired.position(item) else unpaired)
 }

@@ -6,107 +6,86 @@
 // takes an insertion and a deletion more, so a limit on the cost keeps a route to a band. No edit
 // need cost more than those two, so a pair that's a few edits apart has a narrow band at any costs.
 
-import ./chains { Chains }
-import ./costs { CheckedCosts, Total }
+import ./comparisons { Comparison }
+import ./costs { Total }
 
-// A sequence, with each item's number in the table of chains. Finding a number can take a search,
-// so it's done once for each item, and not for each cell.
-pub data Numbered<T> { items: [T], numbers: List<Int> } where numbers.size == items.size
+// A diagonal is numbered by its column minus its row. As in the diagonal search, the bounds in this
+// file rest on sizes alone, so that a user's release can show them for any items.
+type Diagonal = Int where -(1 << 61) <= it <= 1 << 61
+
+// The diagonals that a route can visit if it costs at most `limit`.
+type Band { limit: Total, low: Diagonal, high: Diagonal } where limit < 1 << 60 and low <= 0 <= high
 
 // Returns the distance if it's at most `max_distance`.
-pub fn search<T: Equal>(
-  costs: CheckedCosts,
-  chains: Chains,
-  a: Numbered<T>,
-  b: Numbered<T>,
-  max_distance: Int,
-) -> Total? {
-  (rows, columns) = (a.items.size, b.items.size)
-  least = costs.resizing(columns - rows)
-  limit = min(max_distance, costs.worst(rows, columns))
+pub fn search<T: Equal>(given: Comparison<T>, max_distance: Int) -> Total? {
+  goal = given.b.size - given.a.size
+  least = given.costs.resizing(goal)
+  limit = min(max_distance, given.costs.worst(given.a.size, given.b.size))
   if limit < least { return none }
 
   // A close pair should be quick under a loose cut-off too, so the band starts narrow. Each try
   // about doubles its width, so together they take about twice as long as the last one.
-  detour = costs.insert + costs.delete
-  var trial = min(limit, least + detour * ((columns - rows).abs() / 2 + 2))
+  var trial = least + (given.costs.insert + given.costs.delete) * (goal.abs() / 2 + 2)
   while trial < limit {
-    if search_band(costs, chains, a, b, trial) is some(distance) { return distance }
-    trial = min(limit, trial + (trial - least))
+    if search_band(given, trial) is some(found) { return found }
+    trial += trial - least
   }
 
-  search_band(costs, chains, a, b, limit)
+  search_band(given, limit)
 }
 
-// Returns the distance if it's at most `limit`. As in the diagonal search, the bounds here rest on
-// sizes alone, so that a user's release can show them for any items.
-fn search_band<T: Equal>(
-  costs: CheckedCosts,
-  chains: Chains,
-  a: Numbered<T>,
-  b: Numbered<T>,
-  limit: Total,
-) -> Total? {
-  require costs.resizing(b.items.size - a.items.size) <= limit < 1 << 60
+// Returns the distance if it's at most `limit`.
+fn search_band<T: Equal>(given: Comparison<T>, limit: Total) -> Total? {
+  require given.costs.resizing(given.b.size - given.a.size) <= limit < 1 << 60
 
-  (rows, columns) = (a.items.size, b.items.size)
+  goal = given.b.size - given.a.size
+  spare = (limit - given.costs.resizing(goal)) / (given.costs.insert + given.costs.delete)
+  band = Band { limit, low: min(0, goal) - spare, high: max(0, goal) + spare }
 
-  // A diagonal is numbered by its column minus its row.
-  goal = columns - rows
-  spare = (limit - costs.resizing(goal)) / (costs.insert + costs.delete)
-  (low, high) = (min(0, goal) - spare, max(0, goal) + spare)
-
-  // This stands for every value that's over the limit.
-  too_far: Total = limit + 1
-  var current = List.filled(columns + 1, too_far), above = copy current, two_above = copy current
-  var last_in_range = 0
-  for row in 0..rows + 1 {
+  var current = List.filled(given.b.size + 1, Total(0))
+  var above = copy current, two_above = copy current, last_in_range = 0
+  for row in 0..given.a.size + 1 {
     swap(edit two_above, edit above)
     swap(edit above, edit current)
-    (first, last) = (max(0, row + low), min(columns, row + high))
-    for column in first..last + 1 {
-      var best = if row == 0 and column == 0 { 0 } else { too_far }
-      if column > first { best = min(best, current[column - 1] + costs.insert) }
-      if row > 0 and column < row + high { best = min(best, above[column] + costs.delete) }
-      if row > 0 and column > 0 {
-        best = min(best, above[column - 1] + pairing(costs, chains, a, b, row - 1, column - 1))
-      }
-
-      if costs.swap is some(cost) and ends_in_swap(a.items, b.items, row, column) {
-        best = min(best, two_above[column - 2] + cost)
-      }
-
-      current[column] = best
-      if best <= limit { last_in_range = row }
-    }
+    if fill_row(given, band, row, two_above, above, edit current) <= limit { last_in_range = row }
 
     // A swap can step over one row that's out of range, but not two.
     if row >= last_in_range + 2 { return none }
   }
 
-  if current[columns] <= limit { current[columns] } else { none }
+  if current[given.b.size] <= limit { current[given.b.size] } else { none }
 }
 
-// What it costs to turn a's item at i into b's item at j.
-fn pairing<T: Equal>(
-  costs: CheckedCosts,
-  chains: Chains,
-  a: Numbered<T>,
-  b: Numbered<T>,
-  i: Size,
-  j: Size,
-) -> u16 {
-  require i < a.items.size, j < b.items.size
+// Fills in the part of a row that's in the band, and returns its least value.
+fn fill_row<T: Equal>(
+  given: Comparison<T>,
+  band: Band,
+  row: Size,
+  two_above: [Total],
+  above: [Total],
+  edit current: [Total],
+) -> Total {
+  require row <= given.a.size, two_above.size == above.size == current.size == given.b.size + 1
 
-  if a.items[i] == b.items[j] { return 0 }
+  // This stands for every value that's over the limit.
+  too_far: Total = band.limit + 1
+  (first, last) = (max(0, row + band.low), min(given.b.size, row + band.high))
+  var least = too_far
+  for column in first..last + 1 {
+    var best = if row == 0 and column == 0 { 0 } else { too_far }
+    if column > first { best = min(best, current[column - 1] + given.costs.insert) }
+    if row > 0 and column < row + band.high { best = min(best, above[column] + given.costs.delete) }
+    if row > 0 and column > 0 {
+      best = min(best, above[column - 1] + given.pairing(row - 1, column - 1))
+    }
 
-  // If `==` has a tolerance, items that differ may share a number, and mustn't be free to replace.
-  (from, to) = (a.numbers[i], b.numbers[j])
-  u16(if from == to { costs.replace } else { min(costs.replace, chains.cost(from, to)) })
-}
+    if given.costs.swap is some(cost) and given.ends_in_swap(row, column) {
+      best = min(best, two_above[column - 2] + cost)
+    }
 
-fn ends_in_swap<T: Equal>(a: [T], b: [T], row: Size, column: Size) -> Bool {
-  require row <= a.size, column <= b.size
+    current[column] = best
+    least = min(least, best)
+  }
 
-  row >= 2 and column >= 2 and a[row - 2] == b[column - 1] and a[row - 1] == b[column - 2]
+  least
 }

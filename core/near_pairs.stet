@@ -7,11 +7,9 @@ import ./refusals { Refusal }
 // Two items, and what replacing either by the other costs.
 pub type NearPair<T> = (T, T, Int)
 
-// The number of every item that's in no pair.
+// An item's number is its position among the items that are in pairs. Every other item has this
+// one.
 pub const unpaired = -1
-
-// An item's number is its position among the items that are in pairs.
-pub fn number_of<T: Equal>(paired: [T], item: T) -> Int { paired.find(item) else unpaired }
 
 // Returns each item that's in a pair, once, and a link for each pair.
 pub fn link<T: Equal + Owned + Copy>(pairs: [NearPair<T>], replace: Cost) -> (List<T>, List<Link>)
