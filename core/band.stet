@@ -6,8 +6,12 @@
 // takes an insertion and a deletion more, so a limit on the cost keeps a route to a band. No edit
 // need cost more than those two, so a pair that's a few edits apart has a narrow band at any costs.
 
+part band_rows
+
+import ../lemmas/weighted_cells { is_step, origin, step_cost }
 import ./comparisons { Comparison }
-import ./costs { Total }
+import ./costs { CheckedCosts, Total }
+import ./weighted_recurrence { Grid, cell, resizing }
 
 // A diagonal is numbered by its column minus its row. As in the diagonal search, the bounds in this
 // file rest on sizes alone, so that a user's release can show them for any items.
@@ -18,6 +22,13 @@ type Band { limit: Total, low: Diagonal, high: Diagonal } where limit < 1 << 60 
 
 // Returns the distance if it's at most `max_distance`.
 pub fn search<T: Equal>(given: Comparison<T>, max_distance: Int) -> Total? {
+  spec distance = cell(given.grid(), given.a.size, given.b.size)
+
+  claim if distance <= max_distance { result == distance } else { result is none }
+
+  proof weighted_cells.size_gap(given.grid(), given.a.size, given.b.size)
+  proof weighted_cells.at_most_worst(given.grid(), given.a.size, given.b.size)
+
   goal = given.b.size - given.a.size
   least = given.costs.resizing(goal)
   limit = min(max_distance, given.costs.worst(given.a.size, given.b.size))
@@ -36,23 +47,38 @@ pub fn search<T: Equal>(given: Comparison<T>, max_distance: Int) -> Total? {
 
 // Returns the distance if it's at most `limit`.
 fn search_band<T: Equal>(given: Comparison<T>, limit: Total) -> Total? {
+  spec grid = given.grid()
+  spec distance = cell(grid, given.a.size, given.b.size)
+
   require given.costs.resizing(given.b.size - given.a.size) <= limit < 1 << 60
+
+  claim if distance <= limit { result == distance } else { result is none }
 
   goal = given.b.size - given.a.size
   spare = (limit - given.costs.resizing(goal)) / (given.costs.insert + given.costs.delete)
   band = Band { limit, low: min(0, goal) - spare, high: max(0, goal) + spare }
+  prove is_wide_enough(grid, band)
 
   var current = List.filled(given.b.size + 1, Total(0))
   var above = copy current, two_above = copy current, last_in_range = 0
   for row in 0..given.a.size + 1 {
+    invariant two_above.size == above.size == current.size == given.b.size + 1
+    invariant is_row(grid, band, row - 1, current, current.size)
+    invariant is_row(grid, band, row - 2, above, above.size)
+    invariant last_in_range >= 0 and (last_in_range >= row - 1 or is_dead_row(grid, limit, row - 1))
+
     swap(edit two_above, edit above)
     swap(edit above, edit current)
     if fill_row(given, band, row, two_above, above, edit current) <= limit { last_in_range = row }
 
     // A swap can step over one row that's out of range, but not two.
-    if row >= last_in_range + 2 { return none }
+    if row >= last_in_range + 2 {
+      proof stays_dead(grid, limit, row, given.a.size, given.b.size)
+      return none
+    }
   }
 
+  prove is_right(grid, limit, given.a.size, given.b.size, current[given.b.size])
   if current[given.b.size] <= limit { current[given.b.size] } else { none }
 }
 
@@ -65,13 +91,24 @@ fn fill_row<T: Equal>(
   above: [Total],
   edit current: [Total],
 ) -> Total {
+  spec grid = given.grid()
+  spec is_next_row = is_wide_enough(grid, band)
+    and is_row(grid, band, row - 2, two_above, two_above.size)
+    and is_row(grid, band, row - 1, above, above.size)
+
   require row <= given.a.size, two_above.size == above.size == current.size == given.b.size + 1
+
+  claim if is_next_row { is_row(grid, band, row, current, current.size) }
+  claim if is_next_row and result > band.limit { is_dead_row(grid, band.limit, row) }
 
   // This stands for every value that's over the limit.
   too_far: Total = band.limit + 1
   (first, last) = (max(0, row + band.low), min(given.b.size, row + band.high))
   var least = too_far
   for column in first..last + 1 {
+    invariant if is_next_row { is_row(grid, band, row, current, min(column, current.size)) }
+    invariant every done in first..column { least <= current[done] }
+
     var best = if row == 0 and column == 0 { 0 } else { too_far }
     if column > first { best = min(best, current[column - 1] + given.costs.insert) }
     if row > 0 and column < row + band.high { best = min(best, above[column] + given.costs.delete) }
@@ -83,8 +120,24 @@ fn fill_row<T: Equal>(
       best = min(best, two_above[column - 2] + cost)
     }
 
+    prove if is_next_row { is_right(grid, band.limit, row, column, best) } by {
+      if row + column > 0 {
+        offer_is_fair(grid, band, current, row, column - 1, row, column)
+        offer_is_fair(grid, band, above, row - 1, column, row, column)
+        offer_is_fair(grid, band, above, row - 1, column - 1, row, column)
+        offer_is_fair(grid, band, two_above, row - 2, column - 2, row, column)
+      }
+    }
+
     current[column] = best
     least = min(least, best)
+  }
+
+  proof if is_next_row and least > band.limit {
+    prove every column in 0..current.size { not is_live(grid, band.limit, row, column) } by {
+      live_cells_are_in_band(grid, band, row, column)
+      unfold is_right(grid, band.limit, row, column, current[column])
+    }
   }
 
   least

@@ -2,6 +2,7 @@
 
 import ./chains { Chains }
 import ./costs { CheckedCosts }
+import ./weighted_recurrence { Grid }
 
 // The numbers are the items' places in the table of chains. Finding one can take a search, so
 // that's done once for each item, and not for each two that are compared.
@@ -14,9 +15,21 @@ pub data Comparison<T> {
   b_numbers: List<Int>,
 } where a_numbers.size == a.size and b_numbers.size == b.size
 
+pub spec fn Comparison.grid(self) -> Grid<T> {
+  Grid {
+    costs: @costs,
+    chains: @chains,
+    a: @a,
+    b: @b,
+    a_numbers: @a_numbers,
+    b_numbers: @b_numbers,
+  }
+}
+
 // What it costs to turn a[i] into b[j].
 pub fn Comparison.pairing<T: Equal>(self, i: Size, j: Size) -> u16 {
   require i < @a.size, j < @b.size
+  claim result == weighted_recurrence.pairing(@grid(), i, j)
 
   if @a[i] == @b[j] { return 0 }
 

@@ -11,6 +11,8 @@ pub type NearPair<T> = (T, T, Int)
 // one.
 pub const unpaired = -1
 
+pub spec fn number<T: Equal>(paired: [T], item: T) -> Int { paired.find(item) else unpaired }
+
 // Returns each item that's in a pair, once, and a link for each pair.
 pub fn link<T: Equal + Owned + Copy>(pairs: [NearPair<T>], replace: Cost) -> (List<T>, List<Link>)
     fails Refusal {
