@@ -20,7 +20,9 @@ import ./core/measures
 import ./core/near_pairs { unpaired }
 import ./core/recurrence
 import ./core/refusals
+import ./core/weighted_recurrence { Weights }
 import ./lemmas/relabeling
+import ./lemmas/weighted_cells
 
 // One of `:levenshtein`, `:restricted_damerau`, `:damerau` and `:jaro_winkler`. `measure.is_metric`
 // says whether its `distance` is a metric. It says nothing of scores.

@@ -36,24 +36,53 @@ pub fn WeightedMeasure.is_metric(self) -> Bool { @costs.is_metric() }
 // Returns the least total cost of the base's edits that turn `a` into `b`. Replacing one item by
 // another costs the cheapest chain of near pairs between them, or the ordinary cost if that's less.
 pub fn WeightedMeasure.distance(self, a: [T], b: [T]) -> Int {
+  claim result == weighted_recurrence.distance(@weights(), a, b)
+  claim never panics
+  claim terminates
+
   weighted_distance(@comparison(a, b))
 }
 
 // Returns the distance if it's at most `max_distance`, which is a cost, and otherwise none.
 pub fn WeightedMeasure.distance_within(self, a: [T], b: [T], max_distance: Int) -> Int? {
+  spec expected = weighted_recurrence.distance(@weights(), a, b)
+
+  claim if expected <= max_distance { result == expected } else { result is none }
+  claim never panics
+  claim terminates
+
   band.search(@comparison(a, b), max_distance)
 }
 
 // Returns how alike `a` and `b` are, from 0 to 1, where only equal sequences get 1. That's
 // 1 - distance / the worst distance that sequences of their sizes can have.
-pub fn WeightedMeasure.score(self, a: [T], b: [T]) -> F64 { weighted_score(@comparison(a, b)) }
+pub fn WeightedMeasure.score(self, a: [T], b: [T]) -> F64 {
+  claim result == weighted_recurrence.score(@weights(), a, b)
+  claim 0.0 <= result <= 1.0
+  claim never panics
+  claim terminates
+
+  weighted_score(@comparison(a, b))
+}
 
 // Returns the score if it's at least `min_score`, and otherwise none.
 pub fn WeightedMeasure.score_at_least(self, a: [T], b: [T], min_score: F64) -> F64? {
+  spec expected = weighted_recurrence.score(@weights(), a, b)
+
+  claim if expected >= min_score { result == expected } else { result is none }
+  claim never panics
+  claim terminates
+
   weighted_score_at_least(@comparison(a, b), min_score)
 }
 
+internal spec fn WeightedMeasure.weights(self) -> Weights<T> {
+  Weights { costs: @costs, paired: @paired, chains: @chains }
+}
+
 fn WeightedMeasure.comparison(self, a: [T], b: [T]) -> Comparison<T> {
+  claim identical(result.grid(), weighted_recurrence.grid_of(@weights(), a, b))
+
   Comparison {
     costs: @costs,
     chains: @chains,
@@ -65,25 +94,48 @@ fn WeightedMeasure.comparison(self, a: [T], b: [T]) -> Comparison<T> {
 }
 
 fn WeightedMeasure.numbers(self, items: [T]) -> List<Int> {
+  claim result == weighted_recurrence.numbers(@weights().paired, items)
+
   items.map(item => @paired.find(item) else unpaired)
 }
 
 // The measures for lists and for texts share the rest.
 
 fn weighted_distance<T: Equal>(given: Comparison<T>) -> Int {
+  claim result == weighted_recurrence.cell(given.grid(), given.a.size, given.b.size)
+
+  proof weighted_cells.at_most_worst(given.grid(), given.a.size, given.b.size)
+
   // The worst always works, so the search is only for something better.
   worst = given.costs.worst(given.a.size, given.b.size)
   band.search(given, worst - 1) else worst
 }
 
 fn weighted_score<T: Equal>(given: Comparison<T>) -> F64 {
+  claim result == weighted_recurrence.score_in(given.grid())
+
   worst = given.costs.worst(given.a.size, given.b.size)
   share(worst - weighted_distance(given), worst)
 }
 
 fn weighted_score_at_least<T: Equal>(given: Comparison<T>, min_score: F64) -> F64? {
+  spec expected = weighted_recurrence.score_in(given.grid())
+  spec exact = weighted_recurrence.cell(given.grid(), given.a.size, given.b.size)
+
+  claim if expected >= min_score { result == expected } else { result is none }
+
+  proof weighted_cells.at_most_worst(given.grid(), given.a.size, given.b.size)
+
   worst = given.costs.worst(given.a.size, given.b.size)
+  prove expected == share(worst - exact, worst)
+  proof share_never_falls(worst - exact, worst, worst)
   needed = try cut_off.least_count(worst, min_score, saved => share(saved, worst))
+  proof share_never_falls(worst - exact, needed - 1, worst)
+  proof share_never_falls(needed, worst - exact, worst)
   cost = try band.search(given, worst - needed)
   share(worst - cost, worst)
+}
+
+proof fn share_never_falls(less: Int, more: Int, whole: Int) {
+  claim if 0 <= less <= more <= whole <= 1 << 60 { share(less, whole) <= share(more, whole) }
 }

@@ -26,25 +26,52 @@ pub fn WeightedTextMeasure.is_metric(self) -> Bool { @costs.is_metric() }
 
 // Returns the least total cost of the base's edits that turn a's characters into b's.
 pub fn WeightedTextMeasure.distance(self, a: Str, b: Str) -> Int {
+  claim result == weighted_recurrence.distance(@weights(), characters(a), characters(b))
+  claim never panics
+  claim terminates
+
   weighted_distance(@comparison(characters(a), characters(b)))
 }
 
 // Returns the distance if it's at most `max_distance`, which is a cost, and otherwise none.
 pub fn WeightedTextMeasure.distance_within(self, a: Str, b: Str, max_distance: Int) -> Int? {
+  spec expected = weighted_recurrence.distance(@weights(), characters(a), characters(b))
+
+  claim if expected <= max_distance { result == expected } else { result is none }
+  claim never panics
+  claim terminates
+
   band.search(@comparison(characters(a), characters(b)), max_distance)
 }
 
 // Returns how alike the texts' characters are, from 0 to 1, as `WeightedMeasure.score` does.
 pub fn WeightedTextMeasure.score(self, a: Str, b: Str) -> F64 {
+  claim result == weighted_recurrence.score(@weights(), characters(a), characters(b))
+  claim 0.0 <= result <= 1.0
+  claim never panics
+  claim terminates
+
   weighted_score(@comparison(characters(a), characters(b)))
 }
 
 // Returns the score if it's at least `min_score`, and otherwise none.
 pub fn WeightedTextMeasure.score_at_least(self, a: Str, b: Str, min_score: F64) -> F64? {
+  spec expected = weighted_recurrence.score(@weights(), characters(a), characters(b))
+
+  claim if expected >= min_score { result == expected } else { result is none }
+  claim never panics
+  claim terminates
+
   weighted_score_at_least(@comparison(characters(a), characters(b)), min_score)
 }
 
+internal spec fn WeightedTextMeasure.weights(self) -> Weights<Str> {
+  Weights { costs: @costs, paired: @paired.keys().map(item => item[..]), chains: @chains }
+}
+
 fn WeightedTextMeasure.comparison(self, a: [Str], b: [Str]) -> Comparison<Str> {
+  claim identical(result.grid(), weighted_recurrence.grid_of(@weights(), a, b))
+
   Comparison {
     costs: @costs,
     chains: @chains,
@@ -56,5 +83,7 @@ fn WeightedTextMeasure.comparison(self, a: [Str], b: [Str]) -> Comparison<Str> {
 }
 
 fn WeightedTextMeasure.numbers(self, items: [Str]) -> List<Int> {
+  claim result == weighted_recurrence.numbers(@weights().paired, items)
+
   items.map(item => @paired.position(item) else unpaired)
 }

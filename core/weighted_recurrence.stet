@@ -1,5 +1,6 @@
 // The weighted distances as textbooks define them. This is only for claims, and is never compiled.
 
+import ../lemmas/weighted_cells
 import ./chains { Chains }
 import ./costs { CheckedCosts }
 import ./linking { cheapest }
@@ -11,6 +12,22 @@ pub spec data Weights<T> { costs: CheckedCosts, paired: List<T>, chains: Chains 
 // The distance from `a` to `b`.
 pub spec fn distance<T: Equal>(weights: Weights<T>, a: [T], b: [T]) -> Int {
   cell(grid_of(weights, a, b), a.size, b.size)
+}
+
+pub spec fn score<T: Equal>(weights: Weights<T>, a: [T], b: [T]) -> F64 {
+  require max(a.size, b.size) <= Size.max_items()
+
+  score_in(grid_of(weights, a, b))
+}
+
+pub spec fn score_in<T: Equal>(grid: Grid<T>) -> F64 {
+  require max(grid.a.size, grid.b.size) <= Size.max_items()
+  claim 0.0 <= result <= 1.0
+
+  proof weighted_cells.at_most_worst(grid, grid.a.size, grid.b.size)
+
+  most = worst(grid.costs, grid.a.size, grid.b.size)
+  if most == 0 { 1.0 } else { F64(most - cell(grid, grid.a.size, grid.b.size)) / F64(most) }
 }
 
 // The table of distances between the prefixes of two sequences, whose items have been numbered.
