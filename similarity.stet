@@ -16,6 +16,7 @@ import ./core/cut_off
 import ./core/diagonals
 import ./core/jaro
 import ./core/jaro_textbook
+import ./core/making { is_acceptable, is_made_from }
 import ./core/measures
 import ./core/near_pairs { unpaired }
 import ./core/recurrence

@@ -25,8 +25,15 @@ pub fn WeightedMeasure.new<T: Equal + Owned + Copy>(
   edit_costs: Costs,
   pairs: [NearPair<T>],
 ) -> WeightedMeasure<T> fails Refusal {
+  claim succeeds == is_acceptable(edit_costs, pairs)
+  claim if succeeds { is_made_from(result.weights(), edit_costs, pairs) }
+  claim if succeeds { near_pairs.has_no_repeats(result.paired) }
+  claim never panics
+  claim terminates
+
   checked = costs.check(edit_costs)
   (paired, links) = near_pairs.link(pairs, checked.replace)
+  proof making.links_agree(paired, pairs, links)
   WeightedMeasure { costs: checked, chains: Chains.new(paired.size, links), paired }
 }
 

@@ -9,16 +9,28 @@ pub type WeightedTextMeasure { costs: CheckedCosts, paired: Set<Text>, chains: C
 // Fails where `WeightedMeasure.new` would, or if a side of a pair isn't exactly one character.
 pub fn WeightedTextMeasure.new(edit_costs: Costs, pairs: [NearPair<Text>]) -> WeightedTextMeasure
     fails Refusal {
+  claim succeeds
+    == (is_acceptable(edit_costs, pairs) and every pair in pairs {
+      characters(pair.0).size == 1 and characters(pair.1).size == 1
+    })
+
+  claim if succeeds { is_made_from(result.weights(), edit_costs, borrowed(pairs)) }
+
+  claim never panics
+  claim terminates
+
   for at, (one, other, _) in pairs {
     if characters(one).size != 1 or characters(other).size != 1 { fail :not_one_character(at) }
   }
 
   measure = WeightedMeasure.new(edit_costs, pairs)
-  WeightedTextMeasure {
-    costs: measure.costs,
-    paired: Set.of(measure.paired),
-    chains: take measure.chains,
+  paired = Set.of(measure.paired)
+  prove paired.keys() == measure.paired
+  prove every pair in pairs {
+    keeps_number(paired.keys(), pair.0) and keeps_number(paired.keys(), pair.1)
   }
+
+  WeightedTextMeasure { costs: measure.costs, paired, chains: take measure.chains }
 }
 
 // Whether `distance` is a metric. It says nothing of scores.
@@ -86,4 +98,13 @@ fn WeightedTextMeasure.numbers(self, items: [Str]) -> List<Int> {
   claim result == weighted_recurrence.numbers(@weights().paired, items)
 
   items.map(item => @paired.position(item) else unpaired)
+}
+
+// This is only for claims, which compare a pair's sides with a text's borrowed characters.
+internal fn borrowed(pairs: [NearPair<Text>]) -> List<NearPair<Str>> {
+  pairs.map(pair => (pair.0[..], pair.1[..], pair.2))
+}
+
+spec fn keeps_number(paired: [Text], item: Text) -> Bool {
+  near_pairs.number<Str>(paired.map(other => other[..]), item) == near_pairs.number(paired, item)
 }

@@ -13,11 +13,34 @@ pub const unpaired = -1
 
 pub spec fn number<T: Equal>(paired: [T], item: T) -> Int { paired.find(item) else unpaired }
 
+pub spec fn are_links<T: Equal>(paired: [T], pairs: [NearPair<T>], links: [Link]) -> Bool {
+  links.size == pairs.size and every at in 0..links.size {
+    links[at].first == number(paired, pairs[at].0)
+      and links[at].second == number(paired, pairs[at].1)
+      and links[at].cost == pairs[at].2
+  }
+}
+
+pub spec fn has_no_repeats<T: Equal>(paired: [T]) -> Bool {
+  every later in 0..paired.size {
+    every earlier in 0..later { paired[earlier] != paired[later] }
+  }
+}
+
 // Returns each item that's in a pair, once, and a link for each pair.
 pub fn link<T: Equal + Owned + Copy>(pairs: [NearPair<T>], replace: Cost) -> (List<T>, List<Link>)
     fails Refusal {
+  claim succeeds == every pair in pairs { pair.0 != pair.1 and 1 <= pair.2 <= replace }
+  claim if succeeds {
+    are_links(result.0, pairs, result.1) and has_no_repeats(result.0)
+  }
+
   var paired = List<T>(), links = List<Link>()
   for at, (one, other, cost) in pairs {
+    invariant every made in links { made.first < paired.size and made.second < paired.size }
+    invariant are_links(paired, pairs[..at], links) and has_no_repeats(paired)
+    invariant every pair in pairs[..at] { pair.0 != pair.1 and 1 <= pair.2 <= replace }
+
     if cost < 1 or cost > replace { fail :pair_cost_out_of_range(at) }
     first = enter(edit paired, one)
     second = enter(edit paired, other)

@@ -1,0 +1,62 @@
+// Which costs and pairs make a weighted measure, and what it then holds. This is only for claims.
+
+import ./costs { Costs }
+import ./linking { Link, agree, joins }
+import ./near_pairs { NearPair, are_links }
+import ./weighted_recurrence { Weights }
+
+pub spec fn is_acceptable<T: Equal>(given: Costs, pairs: [NearPair<T>]) -> Bool {
+  1 <= given.insert <= 1000
+    and 1 <= given.delete <= 1000
+    and 1 <= given.replace <= 1000
+    and (if given.base is :restricted_damerau(cost) { 1 <= cost <= 1000 } else { true })
+    and (every pair in pairs { pair.0 != pair.1 and 1 <= pair.2 <= given.replace })
+    and has_one_cost_each(pairs)
+}
+
+pub spec fn has_one_cost_each<T: Equal>(pairs: [NearPair<T>]) -> Bool {
+  every later in 0..pairs.size {
+    every earlier in 0..later {
+      if is_between(pairs[earlier], pairs[later].0, pairs[later].1) {
+        pairs[earlier].2 == pairs[later].2
+      }
+    }
+  }
+}
+
+pub spec fn is_between<T: Equal>(pair: NearPair<T>, from: T, to: T) -> Bool {
+  (pair.0 == from and pair.1 == to) or (pair.0 == to and pair.1 == from)
+}
+
+pub spec fn is_made_from<T: Equal>(
+  weights: Weights<T>,
+  given: Costs,
+  pairs: [NearPair<T>],
+) -> Bool {
+  has_costs(weights, given)
+    and weights.chains.rows.size == weights.paired.size
+    and are_links(weights.paired, pairs, weights.chains.links)
+}
+
+pub spec fn has_costs<T: Equal>(weights: Weights<T>, given: Costs) -> Bool {
+  weights.costs.insert == given.insert
+    and weights.costs.delete == given.delete
+    and weights.costs.replace == given.replace
+    and match given.base {
+      :levenshtein => weights.costs.swap is none
+      :restricted_damerau(cost) => weights.costs.swap is some(kept) and kept == cost
+    }
+}
+
+// Numbering the items neither hides a conflict nor makes one.
+pub proof fn links_agree<T: Equal>(paired: [T], pairs: [NearPair<T>], links: [Link]) {
+  require are_links(paired, pairs, links)
+  claim agree(links) == has_one_cost_each(pairs)
+
+  prove every later in 0..pairs.size {
+    every earlier in 0..later {
+      joins(links[earlier], links[later].first, links[later].second)
+        == is_between(pairs[earlier], pairs[later].0, pairs[later].1)
+    }
+  }
+}
