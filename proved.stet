@@ -1,14 +1,19 @@
 // The package's laws, stated of the functions that its users call. This file is only here for its
 // proofs, and can't be imported.
 
+part weighted_laws
+
 import ./core/edits { Edit, after_edits }
+import ./core/making { is_made_from }
 import ./core/recurrence
+import ./core/weighted_recurrence { Weights, replacing }
 import ./lemmas/basics
 import ./lemmas/perfect_score
+import ./lemmas/replacements { Chain, chain_cost, is_chain }
 import ./lemmas/scripts
 import ./similarity {
-  EditMeasure, Measure, characters, distance, distance_within, score, score_at_least, text_distance,
-  text_score,
+  Costs, EditMeasure, Measure, NearPair, characters, distance, distance_within, score,
+  score_at_least, text_distance, text_score,
 }
 
 pub proof fn cut_off_changes_nothing<T: Equal>(measure: EditMeasure, a: [T], b: [T], limit: Int) {

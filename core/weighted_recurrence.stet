@@ -30,6 +30,12 @@ pub spec fn score_in<T: Equal>(grid: Grid<T>) -> F64 {
   if most == 0 { 1.0 } else { F64(most - cell(grid, grid.a.size, grid.b.size)) / F64(most) }
 }
 
+// What it costs to turn one item into another.
+pub spec fn replacing<T: Equal>(weights: Weights<T>, x: T, y: T) -> Int {
+  if x == y { return 0 }
+  changing(weights.costs, weights.chains, number(weights.paired, x), number(weights.paired, y))
+}
+
 // The table of distances between the prefixes of two sequences, whose items have been numbered.
 pub spec data Grid<T> {
   costs: CheckedCosts,
