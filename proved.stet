@@ -6,14 +6,17 @@ part weighted_laws
 import ./core/edits { Edit, after_edits }
 import ./core/making { is_made_from }
 import ./core/recurrence
+import ./core/weighted_edits { base_of, is_restricted, script_cost }
 import ./core/weighted_recurrence { Weights, replacing }
 import ./lemmas/basics
+import ./lemmas/cheapest_script
 import ./lemmas/perfect_score
 import ./lemmas/replacements { Chain, chain_cost, is_chain }
 import ./lemmas/scripts
+import ./lemmas/weighted_scripts
 import ./similarity {
-  Costs, EditMeasure, Measure, NearPair, characters, distance, distance_within, score,
-  score_at_least, text_distance, text_score,
+  Costs, EditMeasure, Measure, NearPair, WeightedMeasure, characters, distance, distance_within,
+  score, score_at_least, text_distance, text_score,
 }
 
 pub proof fn cut_off_changes_nothing<T: Equal>(measure: EditMeasure, a: [T], b: [T], limit: Int) {

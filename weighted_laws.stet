@@ -31,3 +31,27 @@ pub proof fn replacing_costs_a_chain_or_the_ordinary_cost<T: Equal>(
     is_chain(pairs, chain, x, y) and chain_cost(pairs, chain.used) == replacing(weights, x, y)
   }
 }
+
+pub proof fn that_cost_is_enough<T: Equal + Owned>(measure: WeightedMeasure<T>, a: [T], b: [T]) {
+  spec weights = measure.weights()
+  spec script = cheapest_script.cheapest(weights, a, b)
+
+  claim after_edits(base_of(weights), a, script) == b and is_restricted(script)
+  claim script_cost(weights, a, script) == measure.distance(a, b)
+}
+
+// As in `fewer_edits_are_not`, this speaks of the recurrence, which `distance` claims to equal.
+pub proof fn no_script_is_cheaper<T: Equal>(weights: Weights<T>, a: [T], script: [Edit<T>]) {
+  spec b = after_edits(base_of(weights), a, script)
+
+  require base_of(weights) is :levenshtein or is_restricted(script)
+
+  claim script_cost(weights, a, script) >= weighted_recurrence.distance(weights, a, b)
+
+  if is_restricted(script) {
+    weighted_scripts.restricted_costs_no_less(weights, a, script, 0)
+  } else {
+    weighted_scripts.restricted_costs_no_less(weights, a, [], 0)
+    weighted_scripts.moves_at_most(weights, a, a, script)
+  }
+}
