@@ -13,10 +13,11 @@ import ./lemmas/cheapest_script
 import ./lemmas/perfect_score
 import ./lemmas/replacements { Chain, chain_cost, is_chain }
 import ./lemmas/scripts
+import ./lemmas/weighted_basics { costs_are_one }
 import ./lemmas/weighted_scripts
 import ./similarity {
-  Costs, EditMeasure, Measure, NearPair, WeightedMeasure, characters, distance, distance_within,
-  score, score_at_least, text_distance, text_score,
+  Costs, EditMeasure, Measure, NearPair, WeightedMeasure, WeightedTextMeasure, characters, distance,
+  distance_within, score, score_at_least, text_distance, text_score,
 }
 
 pub proof fn cut_off_changes_nothing<T: Equal>(measure: EditMeasure, a: [T], b: [T], limit: Int) {

@@ -27,6 +27,11 @@ pub fn WeightedMeasure.new<T: Equal + Owned + Copy>(
 ) -> WeightedMeasure<T> fails Refusal {
   claim succeeds == is_acceptable(edit_costs, pairs)
   claim if succeeds { is_made_from(result.weights(), edit_costs, pairs) }
+  claim if succeeds {
+    result.is_metric()
+      == (edit_costs.base is :levenshtein and edit_costs.insert == edit_costs.delete)
+  }
+
   claim if succeeds { near_pairs.has_no_repeats(result.paired) }
   claim never panics
   claim terminates

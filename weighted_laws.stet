@@ -55,3 +55,96 @@ pub proof fn no_script_is_cheaper<T: Equal>(weights: Weights<T>, a: [T], script:
     weighted_scripts.moves_at_most(weights, a, a, script)
   }
 }
+
+pub proof fn unrelated_sequences_are_worst<T: Equal + Owned>(
+  measure: WeightedMeasure<T>,
+  a: [T],
+  b: [T],
+) {
+  spec weights = measure.weights()
+
+  require every x in a {
+    every y in b { replacing(weights, x, y) == weights.costs.replace }
+  }
+
+  claim measure.distance(a, b) == weighted_recurrence.worst(weights.costs, a.size, b.size)
+
+  weighted_basics.unrelated_is_worst(weights, a, b, a.size, b.size)
+}
+
+// This goes by the label, so a measure can't be called a metric without the proof.
+pub proof fn weighted_metrics_obey_the_laws<T: Equal + Owned>(
+  measure: WeightedMeasure<T>,
+  a: [T],
+  b: [T],
+  c: [T],
+) {
+  require measure.is_metric()
+  claim measure.distance(a, b) == measure.distance(b, a)
+  claim (measure.distance(a, b) == 0) == (a == b)
+  claim measure.distance(a, c) <= measure.distance(a, b) + measure.distance(b, c)
+
+  weighted_basics.symmetric(measure.weights(), a, b)
+  weighted_basics.zero_if_equal(measure.weights(), a, b)
+  weighted_basics.triangle(measure.weights(), a, b, c)
+}
+
+pub proof fn weighted_score_is_one_only_if_equal<T: Equal + Owned>(
+  measure: WeightedMeasure<T>,
+  a: [T],
+  b: [T],
+) {
+  require max(a.size, b.size) <= 1 << 40
+  claim (measure.score(a, b) == 1.0) == (a == b)
+
+  weighted_basics.perfect_if_equal(measure.weights(), a, b)
+}
+
+pub proof fn costs_of_one_give_the_base<T: Equal + Owned>(
+  measure: WeightedMeasure<T>,
+  a: [T],
+  b: [T],
+) {
+  require costs_are_one(measure.weights())
+  claim measure.distance(a, b) == distance(base_of(measure.weights()), a, b)
+  claim measure.score(a, b) == score(base_of(measure.weights()), a, b)
+
+  weighted_basics.same_as_base(measure.weights(), a, b)
+}
+
+// The last three again, for texts.
+
+pub proof fn weighted_text_metrics_obey_the_laws(
+  measure: WeightedTextMeasure,
+  a: Str,
+  b: Str,
+  c: Str,
+) {
+  require measure.is_metric()
+  claim measure.distance(a, b) == measure.distance(b, a)
+  claim (measure.distance(a, b) == 0) == (characters(a) == characters(b))
+  claim measure.distance(a, c) <= measure.distance(a, b) + measure.distance(b, c)
+
+  weighted_basics.symmetric(measure.weights(), characters(a), characters(b))
+  weighted_basics.zero_if_equal(measure.weights(), characters(a), characters(b))
+  weighted_basics.triangle(measure.weights(), characters(a), characters(b), characters(c))
+}
+
+pub proof fn weighted_text_score_is_one_only_if_equal(
+  measure: WeightedTextMeasure,
+  a: Str,
+  b: Str,
+) {
+  require max(characters(a).size, characters(b).size) <= 1 << 40
+  claim (measure.score(a, b) == 1.0) == (characters(a) == characters(b))
+
+  weighted_basics.perfect_if_equal(measure.weights(), characters(a), characters(b))
+}
+
+pub proof fn text_costs_of_one_give_the_base(measure: WeightedTextMeasure, a: Str, b: Str) {
+  require costs_are_one(measure.weights())
+  claim measure.distance(a, b) == text_distance(base_of(measure.weights()), a, b)
+  claim measure.score(a, b) == text_score(base_of(measure.weights()), a, b)
+
+  weighted_basics.same_as_base(measure.weights(), characters(a), characters(b))
+}

@@ -14,6 +14,11 @@ pub fn WeightedTextMeasure.new(edit_costs: Costs, pairs: [NearPair<Text>]) -> We
       characters(pair.0).size == 1 and characters(pair.1).size == 1
     })
 
+  claim if succeeds {
+    result.is_metric()
+      == (edit_costs.base is :levenshtein and edit_costs.insert == edit_costs.delete)
+  }
+
   claim if succeeds { is_made_from(result.weights(), edit_costs, borrowed(pairs)) }
 
   claim never panics

@@ -1,0 +1,127 @@
+// A weighted measure's label is true, only equal sequences score 1, and costs of 1 change nothing.
+
+import ../core/recurrence
+import ../core/weighted_edits { base_of }
+import ../core/weighted_recurrence {
+  Grid, Weights, cell, distance, grid_of, replacing, same, score, worst,
+}
+import ./cheapest_script
+import ./replacements
+import ./weighted_cells { origin, step }
+import ./weighted_scripts
+
+pub proof fn symmetric<T: Equal>(weights: Weights<T>, a: [T], b: [T]) {
+  require weights.costs.insert == weights.costs.delete
+  claim distance(weights, a, b) == distance(weights, b, a)
+
+  mirror(weights, a, b, a.size, b.size)
+  mirror(weights, b, a, b.size, a.size)
+}
+
+// Each step has a mirror image that costs the same.
+proof fn mirror<T: Equal>(weights: Weights<T>, a: [T], b: [T], i: Int, j: Int) {
+  require weights.costs.insert == weights.costs.delete, 0 <= i <= a.size, 0 <= j <= b.size
+  decreases i + j
+  claim cell(grid_of(weights, b, a), j, i) <= cell(grid_of(weights, a, b), i, j)
+
+  if i + j > 0 {
+    (k, l) = origin(grid_of(weights, a, b), i, j)
+    mirror(weights, a, b, k, l)
+    step(grid_of(weights, b, a), l, k, j, i)
+    if k < i and l < j { replacements.symmetric(weights, a[k], b[l]) }
+  }
+}
+
+pub proof fn zero_if_equal<T: Equal>(weights: Weights<T>, a: [T], b: [T]) {
+  claim (distance(weights, a, b) == 0) == (a == b)
+
+  grid = grid_of(weights, a, b)
+  weighted_cells.size_gap(grid, a.size, b.size)
+  if a == b {
+    weighted_scripts.keep_run(grid, 0, 0, a.size)
+  } else if cell(grid, a.size, b.size) == 0 {
+    only_matches_are_free(grid, a.size)
+  }
+}
+
+proof fn only_matches_are_free<T: Equal>(grid: Grid<T>, size: Int) {
+  require size >= 0, cell(grid, size, size) == 0
+  decreases size
+  claim every at in 0..size { same(grid, at, at) }
+
+  if size > 0 {
+    prove origin(grid, size, size) == (size - 1, size - 1)
+    only_matches_are_free(grid, size - 1)
+  }
+}
+
+pub proof fn triangle<T: Equal>(weights: Weights<T>, a: [T], b: [T], c: [T]) {
+  require weights.costs.swap is none
+  claim distance(weights, a, c) <= distance(weights, a, b) + distance(weights, b, c)
+
+  weighted_scripts.moves_at_most(weights, a, b, cheapest_script.cheapest(weights, b, c))
+}
+
+// In a pair of many trillions of items, a cost of 1 could be too small a share for a float to show.
+pub proof fn perfect_if_equal<T: Equal>(weights: Weights<T>, a: [T], b: [T]) {
+  require max(a.size, b.size) <= 1 << 40
+  claim (score(weights, a, b) == 1.0) == (a == b)
+
+  most = worst(weights.costs, a.size, b.size)
+  zero_if_equal(weights, a, b)
+  weighted_cells.at_most_worst(grid_of(weights, a, b), a.size, b.size)
+  prove most <= 1000 * max(a.size, b.size)
+  if most > 0 { only_the_whole_is_one(most - distance(weights, a, b), most) }
+}
+
+proof fn only_the_whole_is_one(part: Int, whole: Int) {
+  require 0 <= part <= whole, 0 < whole <= 1000 << 40
+  claim (F64(part) / F64(whole) == 1.0) == (part == whole)
+}
+
+// The formula for the worst is the distance between sequences with nothing shared or near.
+pub proof fn unrelated_is_worst<T: Equal>(weights: Weights<T>, a: [T], b: [T], i: Int, j: Int) {
+  require every x in a {
+    every y in b { replacing(weights, x, y) == weights.costs.replace }
+  }
+
+  require 0 <= i <= a.size, 0 <= j <= b.size
+  decreases i + j
+  claim cell(grid_of(weights, a, b), i, j) == worst(weights.costs, i, j)
+
+  weighted_cells.at_most_worst(grid_of(weights, a, b), i, j)
+  if i + j > 0 {
+    (k, l) = origin(grid_of(weights, a, b), i, j)
+    unrelated_is_worst(weights, a, b, k, l)
+    weighted_cells.one_longer(weights.costs, min(j - i, l - k))
+  }
+}
+
+pub spec fn costs_are_one<T: Equal>(weights: Weights<T>) -> Bool {
+  costs = weights.costs
+  costs.insert == costs.delete == costs.replace == 1 and (costs.swap is none or costs.swap == 1)
+}
+
+pub proof fn same_as_base<T: Equal>(weights: Weights<T>, a: [T], b: [T]) {
+  require costs_are_one(weights)
+  claim distance(weights, a, b) == recurrence.distance(base_of(weights), a, b)
+  claim worst(weights.costs, a.size, b.size) == max(a.size, b.size)
+
+  same_cell(weights, a, b, a.size, b.size)
+}
+
+proof fn same_cell<T: Equal>(weights: Weights<T>, a: [T], b: [T], i: Int, j: Int) {
+  spec counted = recurrence.Grid { measure: base_of(weights), a, b }
+
+  require costs_are_one(weights), i >= 0, j >= 0
+  decreases i + j
+
+  claim cell(grid_of(weights, a, b), i, j) == recurrence.cell(counted, i, j)
+
+  unfold cell(grid_of(weights, a, b), i, j)
+  unfold recurrence.cell(counted, i, j)
+  if i > 0 { same_cell(weights, a, b, i - 1, j) }
+  if j > 0 { same_cell(weights, a, b, i, j - 1) }
+  if i > 0 and j > 0 { same_cell(weights, a, b, i - 1, j - 1) }
+  if i > 1 and j > 1 { same_cell(weights, a, b, i - 2, j - 2) }
+}
