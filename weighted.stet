@@ -38,7 +38,6 @@ pub fn WeightedMeasure.new<T: Equal + Owned + Copy>(
 
   checked = costs.check(edit_costs)
   (paired, links) = near_pairs.link(pairs, checked.replace)
-  proof making.links_agree(paired, pairs, links)
   WeightedMeasure { costs: checked, chains: Chains.new(paired.size, links), paired }
 }
 

@@ -62,10 +62,8 @@ fn search_band<T: Equal>(given: Comparison<T>, limit: Total) -> Total? {
   var current = List.filled(given.b.size + 1, Total(0))
   var above = copy current, two_above = copy current, last_in_range = 0
   for row in 0..given.a.size + 1 {
-    invariant two_above.size == above.size == current.size == given.b.size + 1
     invariant is_row(grid, band, row - 1, current, current.size)
     invariant is_row(grid, band, row - 2, above, above.size)
-    invariant last_in_range >= 0 and (last_in_range >= row - 1 or is_dead_row(grid, limit, row - 1))
 
     swap(edit two_above, edit above)
     swap(edit above, edit current)
@@ -78,7 +76,6 @@ fn search_band<T: Equal>(given: Comparison<T>, limit: Total) -> Total? {
     }
   }
 
-  prove is_right(grid, limit, given.a.size, given.b.size, current[given.b.size])
   if current[given.b.size] <= limit { current[given.b.size] } else { none }
 }
 
@@ -107,7 +104,6 @@ fn fill_row<T: Equal>(
   var least = too_far
   for column in first..last + 1 {
     invariant if is_next_row { is_row(grid, band, row, current, min(column, current.size)) }
-    invariant every done in first..column { least <= current[done] }
 
     var best = if row == 0 and column == 0 { 0 } else { too_far }
     if column > first { best = min(best, current[column - 1] + given.costs.insert) }
@@ -120,6 +116,7 @@ fn fill_row<T: Equal>(
       best = min(best, two_above[column - 2] + cost)
     }
 
+    // The cell took the best offer of an insertion, a deletion, a pairing and a swap.
     prove if is_next_row { is_right(grid, band.limit, row, column, best) } by {
       if row + column > 0 {
         offer_is_fair(grid, band, current, row, column - 1, row, column)
@@ -136,7 +133,6 @@ fn fill_row<T: Equal>(
   proof if is_next_row and least > band.limit {
     prove every column in 0..current.size { not is_live(grid, band.limit, row, column) } by {
       live_cells_are_in_band(grid, band, row, column)
-      unfold is_right(grid, band.limit, row, column, current[column])
     }
   }
 

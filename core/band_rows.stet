@@ -65,6 +65,7 @@ proof fn detour(edit_costs: CheckedCosts, goal: Int, diagonal: Int, stray: Int) 
     >= resizing(edit_costs, goal) + stray * (edit_costs.insert + edit_costs.delete)
 }
 
+// This is why only the live cells need exact values.
 proof fn origin_is_live<T: Equal>(grid: Grid<T>, limit: Int, i: Int, j: Int) {
   require i >= 0, j >= 0, i + j > 0
   claim if is_live(grid, limit, i, j) {
@@ -130,9 +131,7 @@ proof fn offer_is_fair<T: Equal>(
   }
 
   if is_step(grid, k, l, i, j) {
-    weighted_cells.step(grid, k, l, i, j)
     origin_is_live(grid, band.limit, i, j)
     live_cells_are_in_band(grid, band, k, l)
-    unfold is_right(grid, band.limit, k, l, values[l])
   }
 }

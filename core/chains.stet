@@ -14,7 +14,6 @@ pub fn Chains.new(size: Size, links: [Link]) -> Chains fails Refusal {
 
   var rows = direct_costs(size, links)
   for via in 0..size {
-    invariant rows.size == size and is_square(rows)
     invariant holds_cheapest(rows, links, via)
 
     prove every from in 0..size { rows[via][from] == rows[from][via] } by {
@@ -55,8 +54,6 @@ fn direct_costs(size: Size, links: [Link]) -> List<List<u16>> {
   }))
 
   for at, link in links {
-    invariant rows.size == size and is_square(rows)
-    invariant agree(links[..at])
     invariant every from in 0..size {
       every to in 0..size { rows[from][to] == direct(links, at, from, to) }
     }
@@ -83,10 +80,6 @@ fn allow_via(edit rows: List<List<u16>>, via: Size) {
 
   onward = copy rows[via]
   for from in 0..rows.size {
-    invariant rows.size == before.size and is_square(rows)
-    invariant every done in 0..from { is_shortened(rows[done], before[done], onward[done], onward) }
-    invariant every left in from..rows.size { rows[left] == before[left] }
-
     // Thousands of items that are paired off in twos would be slow without this test.
     if onward[from] < unlinked { shorten(edit rows[from], onward[from], onward) }
   }

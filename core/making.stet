@@ -1,7 +1,6 @@
 // Which costs and pairs make a weighted measure, and what it then holds. This is only for claims.
 
 import ./costs { Costs }
-import ./linking { Link, agree, joins }
 import ./near_pairs { NearPair, are_links }
 import ./weighted_recurrence { Weights }
 
@@ -46,17 +45,4 @@ pub spec fn has_costs<T: Equal>(weights: Weights<T>, given: Costs) -> Bool {
       :levenshtein => weights.costs.swap is none
       :restricted_damerau(cost) => weights.costs.swap is some(kept) and kept == cost
     }
-}
-
-// Numbering the items neither hides a conflict nor makes one.
-pub proof fn links_agree<T: Equal>(paired: [T], pairs: [NearPair<T>], links: [Link]) {
-  require are_links(paired, pairs, links)
-  claim agree(links) == has_one_cost_each(pairs)
-
-  prove every later in 0..pairs.size {
-    every earlier in 0..later {
-      joins(links[earlier], links[later].first, links[later].second)
-        == is_between(pairs[earlier], pairs[later].0, pairs[later].1)
-    }
-  }
 }

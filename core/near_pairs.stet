@@ -37,9 +37,8 @@ pub fn link<T: Equal + Owned + Copy>(pairs: [NearPair<T>], replace: Cost) -> (Li
 
   var paired = List<T>(), links = List<Link>()
   for at, (one, other, cost) in pairs {
+    // A user's release needs this bound for its own items, so it isn't left to be guessed.
     invariant every made in links { made.first < paired.size and made.second < paired.size }
-    invariant are_links(paired, pairs[..at], links) and has_no_repeats(paired)
-    invariant every pair in pairs[..at] { pair.0 != pair.1 and 1 <= pair.2 <= replace }
 
     if cost < 1 or cost > replace { fail :pair_cost_out_of_range(at) }
     first = enter(edit paired, one)

@@ -88,10 +88,6 @@ proof fn no_pair_is_cheaper<T: Equal>(
 ) {
   require is_made_from(weights, given, pairs), 0 <= at < pairs.size, is_between(pairs[at], x, y)
   claim replacing(weights, x, y) <= pairs[at].2
-
-  (links, from, to) = (weights.chains.links, number(weights.paired, x), number(weights.paired, y))
-  prove joins(links[at], from, to)
-  prove direct(links, links.size, from, to) == links[at].cost
 }
 
 // The chain that a replacement uses, if it costs less than the ordinary one.

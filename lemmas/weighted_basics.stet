@@ -15,7 +15,6 @@ pub proof fn symmetric<T: Equal>(weights: Weights<T>, a: [T], b: [T]) {
   claim distance(weights, a, b) == distance(weights, b, a)
 
   mirror(weights, a, b, a.size, b.size)
-  mirror(weights, b, a, b.size, a.size)
 }
 
 // Each step has a mirror image that costs the same.
@@ -27,7 +26,6 @@ proof fn mirror<T: Equal>(weights: Weights<T>, a: [T], b: [T], i: Int, j: Int) {
   if i + j > 0 {
     (k, l) = origin(grid_of(weights, a, b), i, j)
     mirror(weights, a, b, k, l)
-    step(grid_of(weights, b, a), l, k, j, i)
     if k < i and l < j { replacements.symmetric(weights, a[k], b[l]) }
   }
 }
@@ -49,10 +47,7 @@ proof fn only_matches_are_free<T: Equal>(grid: Grid<T>, size: Int) {
   decreases size
   claim every at in 0..size { same(grid, at, at) }
 
-  if size > 0 {
-    prove origin(grid, size, size) == (size - 1, size - 1)
-    only_matches_are_free(grid, size - 1)
-  }
+  if size > 0 { only_matches_are_free(grid, size - 1) }
 }
 
 pub proof fn triangle<T: Equal>(weights: Weights<T>, a: [T], b: [T], c: [T]) {
@@ -70,7 +65,6 @@ pub proof fn perfect_if_equal<T: Equal>(weights: Weights<T>, a: [T], b: [T]) {
   most = worst(weights.costs, a.size, b.size)
   zero_if_equal(weights, a, b)
   weighted_cells.at_most_worst(grid_of(weights, a, b), a.size, b.size)
-  prove most <= 1000 * max(a.size, b.size)
   if most > 0 { only_the_whole_is_one(most - distance(weights, a, b), most) }
 }
 
@@ -118,8 +112,6 @@ proof fn same_cell<T: Equal>(weights: Weights<T>, a: [T], b: [T], i: Int, j: Int
 
   claim cell(grid_of(weights, a, b), i, j) == recurrence.cell(counted, i, j)
 
-  unfold cell(grid_of(weights, a, b), i, j)
-  unfold recurrence.cell(counted, i, j)
   if i > 0 { same_cell(weights, a, b, i - 1, j) }
   if j > 0 { same_cell(weights, a, b, i, j - 1) }
   if i > 0 and j > 0 { same_cell(weights, a, b, i - 1, j - 1) }

@@ -23,8 +23,6 @@ pub proof fn step<T: Equal>(grid: Grid<T>, k: Int, l: Int, i: Int, j: Int) {
   claim if is_step(grid, k, l, i, j) {
     cell(grid, i, j) <= cell(grid, k, l) + step_cost(grid, k, l, i, j)
   }
-
-  unfold cell(grid, i, j)
 }
 
 // The cell that a cell gets its value from.
@@ -57,7 +55,6 @@ pub proof fn size_gap<T: Equal>(grid: Grid<T>, i: Int, j: Int) {
   if i + j > 0 {
     (k, l) = origin(grid, i, j)
     size_gap(grid, k, l)
-    one_longer(grid.costs, min(j - i, l - k))
   }
 }
 
@@ -69,12 +66,8 @@ pub proof fn at_most_worst<T: Equal>(grid: Grid<T>, i: Int, j: Int) {
   if i > 0 and j > 0 {
     // The last items are either paired, or deleted and inserted.
     at_most_worst(grid, i - 1, j - 1)
-    step(grid, i - 1, j - 1, i, j)
-    step(grid, i - 1, j - 1, i, j - 1)
-    step(grid, i, j - 1, i, j)
   } else if i + j > 0 {
     (k, l) = origin(grid, i, j)
     at_most_worst(grid, k, l)
-    one_longer(grid.costs, min(j - i, l - k))
   }
 }

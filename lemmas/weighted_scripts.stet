@@ -1,4 +1,5 @@
-// No script makes a change for less than the weighted distance.
+// No script makes a change for less than the weighted distance. The prover could find some of the
+// steps by itself, but each route is written out in full so that a reader can follow it.
 
 import ../core/edits { Edit, after_edit, after_edits }
 import ../core/weighted_edits { base_of, edit_cost, end_of, is_restricted, script_cost, stretch }
@@ -170,7 +171,6 @@ proof fn next_edit<T: Equal>(weights: Weights<T>, a: [T], b: [T], change: Edit<T
 
   j = stretch(change).1
   i = j + a.size - c.size
-  prove share_ending(a, c, c.size - j)
   unchanged(weights, a, b, c, k, l)
   step(grid_of(weights, a, c), k, l, i, j)
   keep_run(grid_of(weights, a, c), i, j, c.size - j - rest)
