@@ -18,10 +18,10 @@ pub type Refusal = refusals.Refusal
 pub type EditKind = refusals.EditKind
 
 // A measure for lists, whose edits have costs. Make it once, and use it for many comparisons.
-pub type WeightedMeasure<T: Equal + Owned> { costs: CheckedCosts, paired: List<T>, chains: Chains }
+pub type WeightedMeasure<T: Equal> { costs: CheckedCosts, paired: List<T>, chains: Chains }
 
 // Fails if a cost is out of range, an item is paired with itself, or a pair is given two costs.
-pub fn WeightedMeasure.new<T: Equal + Owned + Copy>(
+pub fn WeightedMeasure.new<T: Equal + Copy>(
   edit_costs: Costs,
   pairs: [NearPair<T>],
 ) -> WeightedMeasure<T> fails Refusal {

@@ -32,7 +32,7 @@ pub proof fn replacing_costs_a_chain_or_the_ordinary_cost<T: Equal>(
   }
 }
 
-pub proof fn that_cost_is_enough<T: Equal + Owned>(measure: WeightedMeasure<T>, a: [T], b: [T]) {
+pub proof fn that_cost_is_enough<T: Equal>(measure: WeightedMeasure<T>, a: [T], b: [T]) {
   spec weights = measure.weights()
   spec script = cheapest_script.cheapest(weights, a, b)
 
@@ -56,11 +56,7 @@ pub proof fn no_script_is_cheaper<T: Equal>(weights: Weights<T>, a: [T], script:
   }
 }
 
-pub proof fn unrelated_sequences_are_worst<T: Equal + Owned>(
-  measure: WeightedMeasure<T>,
-  a: [T],
-  b: [T],
-) {
+pub proof fn unrelated_sequences_are_worst<T: Equal>(measure: WeightedMeasure<T>, a: [T], b: [T]) {
   spec weights = measure.weights()
 
   require every x in a {
@@ -73,7 +69,7 @@ pub proof fn unrelated_sequences_are_worst<T: Equal + Owned>(
 }
 
 // This goes by the label, so a measure can't be called a metric without the proof.
-pub proof fn weighted_metrics_obey_the_laws<T: Equal + Owned>(
+pub proof fn weighted_metrics_obey_the_laws<T: Equal>(
   measure: WeightedMeasure<T>,
   a: [T],
   b: [T],
@@ -89,7 +85,7 @@ pub proof fn weighted_metrics_obey_the_laws<T: Equal + Owned>(
   weighted_basics.triangle(measure.weights(), a, b, c)
 }
 
-pub proof fn weighted_score_is_one_only_if_equal<T: Equal + Owned>(
+pub proof fn weighted_score_is_one_only_if_equal<T: Equal>(
   measure: WeightedMeasure<T>,
   a: [T],
   b: [T],
@@ -100,11 +96,7 @@ pub proof fn weighted_score_is_one_only_if_equal<T: Equal + Owned>(
   weighted_basics.perfect_if_equal(measure.weights(), a, b)
 }
 
-pub proof fn costs_of_one_give_the_base<T: Equal + Owned>(
-  measure: WeightedMeasure<T>,
-  a: [T],
-  b: [T],
-) {
+pub proof fn costs_of_one_give_the_base<T: Equal>(measure: WeightedMeasure<T>, a: [T], b: [T]) {
   require costs_are_one(measure.weights())
   claim measure.distance(a, b) == distance(base_of(measure.weights()), a, b)
   claim measure.score(a, b) == score(base_of(measure.weights()), a, b)

@@ -28,7 +28,7 @@ pub spec fn has_no_repeats<T: Equal>(paired: [T]) -> Bool {
 }
 
 // Returns each item that's in a pair, once, and a link for each pair.
-pub fn link<T: Equal + Owned + Copy>(pairs: [NearPair<T>], replace: Cost) -> (List<T>, List<Link>)
+pub fn link<T: Equal + Copy>(pairs: [NearPair<T>], replace: Cost) -> (List<T>, List<Link>)
     fails Refusal {
   claim succeeds == every pair in pairs { pair.0 != pair.1 and 1 <= pair.2 <= replace }
   claim if succeeds {
@@ -53,7 +53,9 @@ pub fn link<T: Equal + Owned + Copy>(pairs: [NearPair<T>], replace: Cost) -> (Li
 }
 
 // Returns an item's number, and gives it the next one if it has none.
-fn enter<T: Equal + Owned + Copy>(edit paired: List<T>, item: T) -> Size {
+fn enter<T: Equal + Copy>(edit paired: List<T>, item: T) -> Size {
+  from item
+
   if paired.find(item) is some(number) { return number }
   paired.push(item)
   paired.size - 1

@@ -58,6 +58,7 @@ END
 
 check 'Int' '1' '2'
 check 'Text' '"a"' '"b"'
+check 'Str' '"a"' '"b"'
 
 # Equal values of these needn't be identical, so a proof has to call their `==`.
 check 'F64' '1.0' '2.0'

@@ -32,6 +32,14 @@ test "paired items need nothing but equality" {
   expect measure.distance([Set.of([1])], [Set.of([5, 1])]) == 2
 }
 
+test "items may be borrowed, even from a text that's newer than the measure" {
+  measure = WeightedMeasure<Str>.new(levenshtein(9, 9, 9), [("gray", "grey", 1)])
+  for count in 2..4 {
+    (a, b) = ("{count} gray herons", "{count} grey herons")
+    expect measure.distance(a.words().list(), b.words().list()) == 1
+  }
+}
+
 test "inserting and deleting have their own costs, and together may beat replacing" {
   measure = without_pairs(levenshtein(1, 4, 9))
   (a, b, distance, score) = each(
@@ -75,12 +83,7 @@ test "a score's cut-off may be any float" {
   expect measure.score_at_least(word, word, each(1.01, F64.infinity(), 0.0 / 0.0)) is none
 }
 
-fn expect_plain_answers<T: Equal + Owned + Copy>(
-  costs: Costs,
-  pairs: [NearPair<T>],
-  a: [T],
-  b: [T],
-) {
+fn expect_plain_answers<T: Equal + Copy>(costs: Costs, pairs: [NearPair<T>], a: [T], b: [T]) {
   measure = WeightedMeasure.new(costs, pairs)
   distance = plain.weighted_distance(costs, pairs, a, b)
   expect measure.distance(a, b) == distance
