@@ -62,3 +62,8 @@ test "two items that differ aren't free to replace, even if they equal the same 
   expect measure.distance(notes([0]), [Note { pitch: 10 }]) == 2
   expect measure.distance(notes([0]), notes([2])) == 5
 }
+
+test "two such items count as the same one, so they can't be a pair" {
+  pairs = [(Note { pitch: 1 }, Note { pitch: 9 }, 2), (Note { pitch: 0 }, Note { pitch: 2 }, 1)]
+  expect WeightedMeasure.new(samples.levenshtein(5, 5, 5), pairs) fails :paired_with_itself(1)
+}
