@@ -1,5 +1,5 @@
 # similarity
-A Stet package that measures how alike two sequences are, by Levenshtein distance, Damerau distance (restricted and unrestricted) and Jaro-Winkler similarity. It works on text, and on lists of anything that `==` can compare.
+A Stet package that measures how alike two sequences are, by Levenshtein distance, Damerau distance (restricted and unrestricted) and Jaro-Winkler similarity. It works on text, and on lists of anything that `==` can compare. Edits can also have [costs](#costs).
 
 Add it to your program with `stet add PATH/TO/THIS/FOLDER local/similarity`, and then:
 
@@ -21,7 +21,7 @@ expect similarity.score(:damerau, dawn, dusk) == 0.75
 expect Measure.damerau.is_metric
 ```
 
-demo/main.stet is a whole program, which ranks spelling corrections and compares birdsongs. `stet build demo/main.stet -o tmp/demo && tmp/demo` builds and runs it.
+demo/main.stet is a whole program, which ranks spelling corrections, gives costs to a keyboard's slips and compares birdsongs. `stet build demo/main.stet -o tmp/demo && tmp/demo` builds and runs it.
 
 ## Measures
 | Measure | What it counts | `is_metric` |
@@ -48,6 +48,34 @@ Each takes a measure and then the two sequences. Put `text_` before its name to 
 - **A character** is what a person sees as one (an extended grapheme cluster), so a flag or an accented letter takes one edit. Case matters, and so does how an accent is encoded. To ignore those, pass each text through `unicode.name_key` first, which also spells ß as ss and drops whitespace at either end. `characters(text)` gives the list that's compared, which you can keep if you compare one non-ASCII text many times.
 - **Items** may have any `==`, but a metric's laws need an ordinary one. They fail for a float that's NaN, which doesn't equal itself, and for a type that calls nearby values equal, where `a == b` and `b == c` don't give `a == c`.
 
+## Costs
+A weighted measure gives each kind of edit a cost, and lets some replacements be cheaper. Make it once, and use it for many comparisons. With these keyboard costs, "cst" is likelier "cat" than "cut":
+
+```stet
+import local/similarity { Costs, WeightedTextMeasure }
+
+test "a slip onto the next key is cheap" {
+  costs = Costs { base: :restricted_damerau(swap: 7), insert: 10, delete: 10, replace: 10 }
+  keyboard = WeightedTextMeasure.new(costs, [("a", "s", 6), ("s", "d", 6), ("u", "i", 6)])
+
+  expect keyboard.distance("cst", "cat") == 6
+  expect keyboard.distance("cst", "cut") == 10
+  expect keyboard.distance_within("cst", "cut", 9) is none
+  expect keyboard.score("cst", "cat") == 0.8
+  expect keyboard.score_at_least("cst", "cut", 0.8) is none
+  expect not keyboard.is_metric()
+}
+```
+
+`WeightedMeasure` has the same calls for lists, as in `WeightedMeasure<Syllable>.new(costs, [(:whistle, :trill, 2)])`. It keeps a copy of each item that's in a pair.
+
+- **The base** is `:levenshtein` or `:restricted_damerau(swap: cost)`. Each cost is from 1 to 1,000.
+- **A near pair** is two items and what replacing either by the other costs, from 1 up to `replace`. The pairs' order doesn't matter, and one may be repeated at the same cost. That takes an ordinary `==`: an item that equals several paired items counts as the first.
+- **`new` fails** with a `Refusal`, which prints as a sentence. `:cost_out_of_range` names the edit. `:pair_cost_out_of_range`, `:paired_with_itself`, `:conflicting_costs` and, for text, `:not_one_character` give the pair's index in your list, from 0.
+- **The distance** is the least total cost of the base's edits that turn the first sequence into the second, and its cut-off is a cost too. A replacement costs the cheapest chain of near pairs between its items, or `replace` if that's less. Swapped items are edited no further.
+- **The score** is (worst − distance) / worst, where worst is the distance between sequences of the same lengths with no item in common and no near pairs. Two empty sequences score 1.
+- **`is_metric()`** is true exactly when the base is Levenshtein and `insert` equals `delete`.
+
 ## Speed
 The worst case grows with the product of the lengths, and memory with their sum. An edit distance takes at most about the longer length times the distance or the cut-off, whichever is less. A text is always read to its end first, whatever the cut-off. On one core, for the three edit measures:
 
@@ -60,8 +88,21 @@ The worst case grows with the product of the lengths, and memory with their sum.
 
 Jaro-Winkler's cut-off saves less. It stops once too few items are left to match, so a pair whose items match in the wrong order is measured in full. On a pair that shares nothing, a cut-off of 0.9 saves about nine tenths of the time, which still grows with the product of the lengths.
 
+A weighted distance takes about the length times the number of edits, whatever they cost, so it's much slower on long pairs with many edits:
+
+| Pair of texts | Time |
+|-|-|
+| Two words, with a cut-off of about 2 edits | 0.5 µs |
+| Two words, with no cut-off | 2 µs |
+| A million characters each, a few edits apart | 0.1 s |
+| A million unrelated characters each, with a cut-off of a few edits | 40 ms |
+| A million characters each, 1,000 edits apart | 22 s |
+| 20,000 unrelated characters each, with no cut-off | 12 s |
+
+For lists, a call first searches the paired items for each of its own, whatever the cut-off. That adds 1.5 s for a million `Text` items each and 300 paired ones. Making a measure from 5,000 pairs among 300 items takes about 10 ms, and at worst that grows with the cube of the paired items. The measure's memory grows with their square, from 180 KB for 300 to 200 MB for 10,000.
+
 ## What's proved
-For all eight calls, where a `text_` call measures the lists that `characters` gives:
+For all eight calls without costs, where a `text_` call measures the lists that `characters` gives:
 - Each edit distance is the one that its textbook recurrence defines (core/recurrence.stet), and its score follows the formula above. For Levenshtein and unrestricted Damerau, that many edits are enough and no fewer will do.
 - Jaro-Winkler finds the textbook's matches, transpositions and prefix (core/jaro_textbook.stet). Its score is their exact fraction, taken to within 2⁻⁵⁷ and then rounded to a float, and the exact fraction decides the threshold of 0.7.
 - Under all four measures, a cut-off never changes a distance or a score that's in range, and every other pair gives none.
@@ -72,10 +113,23 @@ For all eight calls, where a `text_` call measures the lists that `characters` g
 
 All of this is checked for items that are Ints, and all but "that many edits are enough and no fewer will do" for a text's characters too. The laws are in proved.stet. The proofs take the claims of Stet's own libraries as given.
 
+For the weighted measures, whose laws are in weighted_laws.stet:
+- `new` fails exactly for the faults above. Otherwise the measure has the costs and pairs that it was given, and the label above.
+- Each distance is the one that the weighted recurrence defines (core/weighted_recurrence.stet), and its score follows the formula above.
+- Some edits make the change for that cost, and none do for less. Under restricted Damerau, that's among edits that go from left to right and touch no stretch twice. A replacement costs the cheapest chain of near pairs, or the ordinary cost if that's less. The worst is the distance between sequences with nothing shared or near.
+- With every cost 1, each distance and score is exactly the base measure's.
+- A cut-off never changes a distance or a score that's in range, and every other pair gives none.
+- A score lies between 0 and 1. For sequences of up to 2⁴⁰ items (a trillion), it's 1 exactly when they're equal.
+- A measure that says it's a metric is one, whatever its costs and pairs.
+- Every call returns or is refused, given enough memory.
+
+These too are checked for Ints, and all but the third point for a text's characters.
+
 ## What's only tested
 - That `characters` splits other text where a person would, and loses none of it. So two texts at distance 0, or with a score of 1, are proved to have equal characters, and only tested to be `==`.
 - That other items, such as floats and types with their own `==`, get the textbook's answers.
-- That the textbook definitions are written down rightly. The calls are compared with published values, and with plain versions on all short words and on generated ones.
+- That the textbook definitions are written down rightly. The calls are compared with published values, and with plain versions on all short words, on generated ones, and on a few pairs of thousands of items.
+- That a refusal names the right cost or pair, and that reordering or repeating near pairs changes no answer.
 - That Jaro-Winkler's score is the very nearest float to its fraction. It's compared with big integers on pairs of over 100,000 items, and on counts up to the largest size that a list can have.
 - That Jaro-Winkler gives the same score with its sequences exchanged.
 - That restricted Damerau and Jaro-Winkler break the triangle inequality, by an example of each.
