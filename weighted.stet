@@ -38,7 +38,7 @@ pub fn WeightedMeasure.new<T: Equal + Copy>(
 
   checked = costs.check(edit_costs)
   (paired, links) = near_pairs.link(pairs, checked.replace)
-  WeightedMeasure { costs: checked, chains: Chains.new(paired.size, links), paired }
+  WeightedMeasure { costs: checked, chains: Chains.new(links), paired }
 }
 
 // Whether `distance` is a metric. It says nothing of scores.
@@ -105,6 +105,8 @@ fn WeightedMeasure.comparison(self, a: [T], b: [T]) -> Comparison<T> {
 }
 
 fn WeightedMeasure.numbers(self, items: [T]) -> List<Int> {
+  // With the size claimed apart, a user's release needn't prove anything about its own items.
+  claim result.size == items.size
   claim result == weighted_recurrence.numbers(@weights().paired, items)
 
   items.map(item => @paired.find(item) else unpaired)

@@ -100,6 +100,7 @@ fn WeightedTextMeasure.comparison(self, a: [Str], b: [Str]) -> Comparison<Str> {
 }
 
 fn WeightedTextMeasure.numbers(self, items: [Str]) -> List<Int> {
+  claim result.size == items.size
   claim result == weighted_recurrence.numbers(@weights().paired, items)
 
   items.map(item => @paired.position(item) else unpaired)

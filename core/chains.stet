@@ -6,12 +6,13 @@ import ./refusals { Refusal }
 pub type Chains { pub readonly rows: List<List<u16>>, pub readonly links: ProofOnly<List<Link>> }
   claim is_square(@rows) and holds_cheapest(@rows, @links, @rows.size) and agree(@links)
 
-// Takes links between the numbers below `size`, and fails if two of them disagree.
-pub fn Chains.new(size: Size, links: [Link]) -> Chains fails Refusal {
-  proved require every link in links { link.first < size and link.second < size }
+// Fails if two links disagree. The table's size comes from the links and not from the caller, since
+// a user's release would have to show for its own items that they fit.
+pub fn Chains.new(links: [Link]) -> Chains fails Refusal {
   claim succeeds == agree(links)
-  claim if succeeds { result.rows.size == size and result.links == links }
+  claim if succeeds { just_fits(links, result.rows.size) and result.links == links }
 
+  size = size_for(links)
   var rows = direct_costs(size, links)
   for via in 0..size {
     invariant holds_cheapest(rows, links, via)
@@ -39,6 +40,19 @@ spec fn holds_cheapest(rows: [List<u16>], links: [Link], vias: Int) -> Bool {
   every from in 0..rows.size {
     every to in 0..rows[from].size { rows[from][to] == cheapest(links, vias, from, to) }
   }
+}
+
+pub spec fn just_fits(links: [Link], size: Int) -> Bool {
+  (every link in links { max(link.first, link.second) < size })
+    and (size == 0 or any link in links { max(link.first, link.second) == size - 1 })
+}
+
+fn size_for(links: [Link]) -> Size {
+  claim just_fits(links, result)
+
+  var size = 0
+  for link in links { size = max(size, max(link.first, link.second) + 1) }
+  size
 }
 
 fn direct_costs(size: Size, links: [Link]) -> List<List<u16>> {

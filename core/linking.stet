@@ -2,7 +2,9 @@
 
 import ./costs { Cost, max_cost }
 
-pub data Link { first: Size, second: Size, cost: Cost } where first != second
+pub type Number = Int where 0 <= it < 1 << 48  // A position in a list.
+
+pub data Link { first: Number, second: Number, cost: Cost } where first != second
 
 // Stands for no chain, or for one that costs more than any replacement.
 pub const unlinked: u16 = u16(max_cost + 1)

@@ -1,5 +1,6 @@
 // Which costs and pairs make a weighted measure, and what it then holds. This is only for claims.
 
+import ./chains
 import ./costs { Costs }
 import ./near_pairs { NearPair, are_links }
 import ./weighted_recurrence { Weights }
@@ -33,7 +34,7 @@ pub spec fn is_made_from<T: Equal>(
   pairs: [NearPair<T>],
 ) -> Bool {
   has_costs(weights, given)
-    and weights.chains.rows.size == weights.paired.size
+    and chains.just_fits(weights.chains.links, weights.chains.rows.size)
     and are_links(weights.paired, pairs, weights.chains.links)
 }
 

@@ -1,7 +1,7 @@
 // Checks a caller's near pairs, and numbers their items.
 
 import ./costs { Cost }
-import ./linking { Link }
+import ./linking { Link, Number }
 import ./refusals { Refusal }
 
 // Two items, and what replacing either by the other costs.
@@ -37,9 +37,6 @@ pub fn link<T: Equal + Copy>(pairs: [NearPair<T>], replace: Cost) -> (List<T>, L
 
   var paired = List<T>(), links = List<Link>()
   for at, (one, other, cost) in pairs {
-    // A user's release needs this bound for its own items, so it isn't left to be guessed.
-    invariant every made in links { made.first < paired.size and made.second < paired.size }
-
     if cost < 1 or cost > replace { fail :pair_cost_out_of_range(at) }
     first = enter(edit paired, one)
     second = enter(edit paired, other)
@@ -53,7 +50,7 @@ pub fn link<T: Equal + Copy>(pairs: [NearPair<T>], replace: Cost) -> (List<T>, L
 }
 
 // Returns an item's number, and gives it the next one if it has none.
-fn enter<T: Equal + Copy>(edit paired: List<T>, item: T) -> Size {
+fn enter<T: Equal + Copy>(edit paired: List<T>, item: T) -> Number {
   from item
 
   if paired.find(item) is some(number) { return number }

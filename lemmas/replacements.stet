@@ -106,7 +106,7 @@ pub spec fn cheapest_chain<T: Equal>(
   start = Chain<T> { stops: [x], used: [] }
   if x == y { return start }
   (from, to) = (number(weights.paired, x), number(weights.paired, y))
-  extended(weights, pairs, start, x, weights.paired.size, from, to)
+  extended(weights, pairs, start, x, weights.chains.rows.size, from, to)
 }
 
 // Carries a chain on from one number's item to another's, only passing the numbers below `vias`.
