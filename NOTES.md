@@ -1,21 +1,24 @@
 # Notes
 
 ## Open questions about the spec
-- What should near pairs mean for items whose `==` has a tolerance, so that one item can equal two paired items that differ? It's taken to count as the first of them that was listed, so for such items alone the pairs' order can change an answer or a refusal. Avoiding that would mean comparing each item with both sides of every pair, which is too slow for a million items.
+- Should sequences that differ only by free replacements, such as "CAT" and "cat", score 1? Their distance is 0, so the score's formula gives 1, but rule 4 keeps that for equal sequences and the ticket for free pairs doesn't name it. They're given the largest float below 1, so a `min_score` of 1 leaves them out.
+- Should a measure with a free pair keep the label "metric"? It puts unequal sequences at distance 0, which SPEC.md and rule 3 forbid a metric, so it's taken to lose the label. An index that only needs symmetry and the triangle inequality would need a second label.
 
 ## Rules that must always hold
-1. An edit distance is the fewest edits that turn one sequence into the other, and a Jaro-Winkler score is the textbook one. A weighted distance is the cheapest way to make the change, and with every cost 1, each distance and score is exactly the base measure's.
+1. An edit distance is the fewest edits that turn one sequence into the other, and a Jaro-Winkler score is the textbook one. A weighted distance is the cheapest way to make the change, and with every cost 1, the pairs' included, each distance and score is exactly the base measure's.
 2. A cut-off never changes an answer that lies within range, and every other pair is reported as out of range.
-3. A measure that says it's a metric is one: its distance is symmetric, is zero only for equal sequences, and obeys the triangle inequality. Levenshtein and unrestricted Damerau say so, and the other two don't. A weighted measure says so exactly when its base is Levenshtein and inserting costs the same as deleting, whatever its pairs are.
-4. A score lies between 0 and 1, and is 1 only for equal sequences.
+3. A measure that says it's a metric is one: its distance is symmetric, is zero only for equal sequences, and obeys the triangle inequality. Levenshtein and unrestricted Damerau say so, and the other two don't. A weighted measure says so exactly when its base is Levenshtein, inserting costs the same as deleting, and no pair is free.
+4. A score lies between 0 and 1, and is 1 only for equal sequences, even where free pairs put others at distance 0.
 5. No pair takes longer than the product of its lengths calls for, a cut-off gives up early on a pair with too many edits or too few matches, and no sequence or cut-off crashes a call.
 6. A program can be released with any items that `==` can compare.
 7. No costs or pairs crash the making of a weighted measure. It's refused, with the cost or pair at fault, for a cost out of range, an item paired with itself, a pair with two costs, or a side of a text pair that isn't one character.
 8. Neither the order of the near pairs nor repeating one changes an answer, for items with an ordinary `==`.
 
 ## Other rules
+- A near pair costs from 0 to the cost to replace. One at 0 is free, and chains like any other. Swapped items are edited no further, even for free.
+- Where `==` has a tolerance, an item that equals several paired items counts as the first that was listed. So for such items alone, the pairs' order can change an answer or a refusal.
 - The label "metric" covers distances only. `1 - score` breaks the triangle inequality ("ab", "abc", "bc").
-- Texts aren't normalized, and nor are the sides of a near pair. Two encodings of one accented letter differ, so a distance is zero exactly when the texts are `==`.
+- Texts aren't normalized, and nor are the sides of a near pair. Two encodings of one accented letter differ, so without free pairs a distance is zero exactly when the texts are `==`.
 - Jaro-Winkler's cut-off stops early for too few matches, and needn't for items that are only out of order.
 - A refusal names one fault, even if there are several. Where a pair has two costs, it names the later of the two.
 - Any number is a valid cut-off. Every pair is out of range of a negative `max_distance`, and of a `min_score` that's over 1 or NaN.
