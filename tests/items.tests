@@ -67,3 +67,11 @@ test "two such items count as the same one, so they can't be a pair" {
   pairs = [(Note { pitch: 1 }, Note { pitch: 9 }, 2), (Note { pitch: 0 }, Note { pitch: 2 }, 1)]
   expect WeightedMeasure.new(samples.levenshtein(5, 5, 5), pairs) fails :paired_with_itself(1)
 }
+
+test "an item that equals several paired items counts as the first that was listed" {
+  (low, middle, high) = (Note { pitch: 0 }, Note { pitch: 1 }, Note { pitch: 2 })
+  far = Note { pitch: 9 }
+  pairs = each([(low, far, 2), (high, far, 3)], [(high, far, 3), (low, far, 2)])
+  measure = WeightedMeasure.new(samples.levenshtein(5, 5, 5), pairs)
+  expect measure.distance([middle], [far]) == pairs[0].2
+}
