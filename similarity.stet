@@ -11,12 +11,12 @@ import unicode
 import ./core/band
 import ./core/chains { Chains }
 import ./core/comparisons { Comparison }
-import ./core/costs { CheckedCosts }
+import ./core/costs { CheckedCosts, Total }
 import ./core/cut_off
 import ./core/diagonals
 import ./core/jaro
 import ./core/jaro_textbook
-import ./core/making { is_acceptable, is_made_from }
+import ./core/making { is_acceptable, is_made_from, makes_a_metric }
 import ./core/measures
 import ./core/near_pairs { unpaired }
 import ./core/recurrence

@@ -8,7 +8,7 @@ pub type Base = costs.Base
 // A `base`, and what it costs to `insert`, `delete` and `replace`. Each cost is from 1 to 1,000.
 pub type Costs = costs.Costs
 
-// Two items, and what replacing either by the other costs, from 1 to the ordinary cost to replace.
+// Two items, and what replacing either by the other costs, from 0 to the ordinary cost to replace.
 pub type NearPair<T> = near_pairs.NearPair<T>
 
 // Tells which cost or pair kept a weighted measure from being made.
@@ -27,11 +27,7 @@ pub fn WeightedMeasure.new<T: Equal + Copy>(
 ) -> WeightedMeasure<T> fails Refusal {
   claim succeeds == is_acceptable(edit_costs, pairs)
   claim if succeeds { is_made_from(result.weights(), edit_costs, pairs) }
-  claim if succeeds {
-    result.is_metric()
-      == (edit_costs.base is :levenshtein and edit_costs.insert == edit_costs.delete)
-  }
-
+  claim if succeeds { result.is_metric() == makes_a_metric(edit_costs, pairs) }
   claim if succeeds { near_pairs.has_no_repeats(result.paired) }
   claim never panics
   claim terminates
@@ -41,8 +37,8 @@ pub fn WeightedMeasure.new<T: Equal + Copy>(
   WeightedMeasure { costs: checked, chains: Chains.new(links), paired }
 }
 
-// Whether `distance` is a metric. It says nothing of scores.
-pub fn WeightedMeasure.is_metric(self) -> Bool { @costs.is_metric() }
+// Whether `distance` is a metric, which it never is with a free pair. It says nothing of scores.
+pub fn WeightedMeasure.is_metric(self) -> Bool { @costs.is_metric() and not @chains.has_free_link }
 
 // Returns the least total cost of the base's edits that turn `a` into `b`. Replacing one item by
 // another costs the cheapest chain of near pairs between them, or the ordinary cost if that's less.
@@ -66,7 +62,8 @@ pub fn WeightedMeasure.distance_within(self, a: [T], b: [T], max_distance: Int) 
 }
 
 // Returns how alike `a` and `b` are, from 0 to 1, where only equal sequences get 1. That's
-// 1 - distance / the worst distance that sequences of their sizes can have.
+// 1 - distance / the worst distance that sequences of their sizes can have, except that unequal
+// sequences at distance 0 get the largest float below 1.
 pub fn WeightedMeasure.score(self, a: [T], b: [T]) -> F64 {
   claim result == weighted_recurrence.score(@weights(), a, b)
   claim 0.0 <= result <= 1.0
@@ -114,7 +111,7 @@ fn WeightedMeasure.numbers(self, items: [T]) -> List<Int> {
 
 // The measures for lists and for texts share the rest.
 
-fn weighted_distance<T: Equal>(given: Comparison<T>) -> Int {
+fn weighted_distance<T: Equal>(given: Comparison<T>) -> Total {
   claim result == weighted_recurrence.cell(given.grid(), given.a.size, given.b.size)
 
   proof weighted_cells.at_most_worst(given.grid(), given.a.size, given.b.size)
@@ -127,8 +124,7 @@ fn weighted_distance<T: Equal>(given: Comparison<T>) -> Int {
 fn weighted_score<T: Equal>(given: Comparison<T>) -> F64 {
   claim result == weighted_recurrence.score_in(given.grid())
 
-  worst = given.costs.worst(given.a.size, given.b.size)
-  share(worst - weighted_distance(given), worst)
+  score_at_distance(given, weighted_distance(given))
 }
 
 fn weighted_score_at_least<T: Equal>(given: Comparison<T>, min_score: F64) -> F64? {
@@ -140,12 +136,24 @@ fn weighted_score_at_least<T: Equal>(given: Comparison<T>, min_score: F64) -> F6
   proof weighted_cells.at_most_worst(given.grid(), given.a.size, given.b.size)
 
   worst = given.costs.worst(given.a.size, given.b.size)
-  prove expected == share(worst - exact, worst)
+  prove expected == score_at_distance(given, exact)
   proof share_never_falls(worst - exact, worst, worst)
   needed = try cut_off.least_count(worst, min_score, saved => share(saved, worst))
   proof share_never_falls(worst - exact, needed - 1, worst)
   proof share_never_falls(needed, worst - exact, worst)
   cost = try band.search(given, worst - needed)
+
+  // A distance of 0 isn't enough for a `min_score` of 1.
+  found = score_at_distance(given, cost)
+  if found >= min_score { found } else { none }
+}
+
+const just_below_one = 1.0 - F64.epsilon() / 2.0
+
+fn score_at_distance<T: Equal>(given: Comparison<T>, cost: Total) -> F64 {
+  // Free pairs can put unequal sequences at distance 0, but only equal ones may score 1.
+  if cost == 0 and given.a != given.b { return just_below_one }
+  worst = given.costs.worst(given.a.size, given.b.size)
   share(worst - cost, worst)
 }
 

@@ -14,11 +14,7 @@ pub fn WeightedTextMeasure.new(edit_costs: Costs, pairs: [NearPair<Text>]) -> We
       characters(pair.0).size == 1 and characters(pair.1).size == 1
     })
 
-  claim if succeeds {
-    result.is_metric()
-      == (edit_costs.base is :levenshtein and edit_costs.insert == edit_costs.delete)
-  }
-
+  claim if succeeds { result.is_metric() == makes_a_metric(edit_costs, pairs) }
   claim if succeeds { is_made_from(result.weights(), edit_costs, borrowed(pairs)) }
 
   claim never panics
@@ -38,8 +34,10 @@ pub fn WeightedTextMeasure.new(edit_costs: Costs, pairs: [NearPair<Text>]) -> We
   WeightedTextMeasure { costs: measure.costs, paired, chains: take measure.chains }
 }
 
-// Whether `distance` is a metric. It says nothing of scores.
-pub fn WeightedTextMeasure.is_metric(self) -> Bool { @costs.is_metric() }
+// Whether `distance` is a metric, which it never is with a free pair. It says nothing of scores.
+pub fn WeightedTextMeasure.is_metric(self) -> Bool {
+  @costs.is_metric() and not @chains.has_free_link
+}
 
 // Returns the least total cost of the base's edits that turn a's characters into b's.
 pub fn WeightedTextMeasure.distance(self, a: Str, b: Str) -> Int {

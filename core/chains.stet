@@ -3,8 +3,13 @@
 import ./linking { Link, agree, cheapest, direct, unlinked }
 import ./refusals { Refusal }
 
-pub type Chains { pub readonly rows: List<List<u16>>, pub readonly links: ProofOnly<List<Link>> }
+pub type Chains {
+  pub readonly rows: List<List<u16>>,
+  pub readonly has_free_link: Bool,
+  pub readonly links: ProofOnly<List<Link>>,
+}
   claim is_square(@rows) and holds_cheapest(@rows, @links, @rows.size) and agree(@links)
+  claim @has_free_link == any link in @links { link.cost == 0 }
 
 // Fails if two links disagree. The table's size comes from the links and not from the caller, since
 // a user's release would have to show for its own items that they fit.
@@ -24,7 +29,7 @@ pub fn Chains.new(links: [Link]) -> Chains fails Refusal {
     allow_via(edit rows, via)
   }
 
-  Chains { rows, links: proof_only(links) }
+  Chains { rows, has_free_link: links.any(link => link.cost == 0), links: proof_only(links) }
 }
 
 // An item that's in no pair has a number that's outside the table.

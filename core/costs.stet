@@ -12,6 +12,9 @@ pub const max_cost = 1000
 
 pub type Cost = Int where 1 <= it <= max_cost
 
+// Unlike an edit, a near pair may be free.
+pub type PairCost = Int where 0 <= it <= max_cost
+
 // What some edits cost together. This has room for editing every item of two of the longest lists.
 pub type Total = Int where 0 <= it <= 1 << 60
 
@@ -31,6 +34,7 @@ fn in_range(kind: EditKind, cost: Int) -> Cost {
   Cost.of(cost) else fail Refusal.cost_out_of_range(kind)
 }
 
+// Whether these costs make a metric, so long as no near pair is free.
 pub fn CheckedCosts.is_metric(self) -> Bool { @swap is none and @insert == @delete }
 
 // The least that it costs to make a sequence longer by `growth` items, which may be negative.

@@ -1,10 +1,10 @@
 // Near pairs by their items' numbers, and the cheapest chain of them as textbooks define it.
 
-import ./costs { Cost, max_cost }
+import ./costs { PairCost, max_cost }
 
 pub type Number = Int where 0 <= it < 1 << 48  // A position in a list.
 
-pub data Link { first: Number, second: Number, cost: Cost } where first != second
+pub data Link { first: Number, second: Number, cost: PairCost } where first != second
 
 // Stands for no chain, or for one that costs more than any replacement.
 pub const unlinked: u16 = u16(max_cost + 1)

@@ -10,7 +10,7 @@ pub spec fn is_acceptable<T: Equal>(given: Costs, pairs: [NearPair<T>]) -> Bool 
     and 1 <= given.delete <= 1000
     and 1 <= given.replace <= 1000
     and (if given.base is :restricted_damerau(cost) { 1 <= cost <= 1000 } else { true })
-    and (every pair in pairs { pair.0 != pair.1 and 1 <= pair.2 <= given.replace })
+    and (every pair in pairs { pair.0 != pair.1 and 0 <= pair.2 <= given.replace })
     and has_one_cost_each(pairs)
 }
 
@@ -26,6 +26,10 @@ pub spec fn has_one_cost_each<T: Equal>(pairs: [NearPair<T>]) -> Bool {
 
 pub spec fn is_between<T: Equal>(pair: NearPair<T>, from: T, to: T) -> Bool {
   (pair.0 == from and pair.1 == to) or (pair.0 == to and pair.1 == from)
+}
+
+pub spec fn makes_a_metric<T: Equal>(given: Costs, pairs: [NearPair<T>]) -> Bool {
+  given.base is :levenshtein and given.insert == given.delete and every pair in pairs { pair.2 > 0 }
 }
 
 pub spec fn is_made_from<T: Equal>(

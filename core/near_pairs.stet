@@ -30,14 +30,14 @@ pub spec fn has_no_repeats<T: Equal>(paired: [T]) -> Bool {
 // Returns each item that's in a pair, once, and a link for each pair.
 pub fn link<T: Equal + Copy>(pairs: [NearPair<T>], replace: Cost) -> (List<T>, List<Link>)
     fails Refusal {
-  claim succeeds == every pair in pairs { pair.0 != pair.1 and 1 <= pair.2 <= replace }
+  claim succeeds == every pair in pairs { pair.0 != pair.1 and 0 <= pair.2 <= replace }
   claim if succeeds {
     are_links(result.0, pairs, result.1) and has_no_repeats(result.0)
   }
 
   var paired = List<T>(), links = List<Link>()
   for at, (one, other, cost) in pairs {
-    if cost < 1 or cost > replace { fail :pair_cost_out_of_range(at) }
+    if cost < 0 or cost > replace { fail :pair_cost_out_of_range(at) }
     first = enter(edit paired, one)
     second = enter(edit paired, other)
 

@@ -15,7 +15,7 @@ pub Refusal is Shown {
     match self {
       :cost_out_of_range(kind) => "the cost to {kind.name} isn't from 1 to 1,000"
       :pair_cost_out_of_range(at) =>
-        "the cost of the pair at index {at} isn't from 1 to the cost to replace"
+        "the cost of the pair at index {at} isn't from 0 to the cost to replace"
       :paired_with_itself(at) => "the pair at index {at} has the same item on both sides"
       :conflicting_costs(at) => "the pair at index {at} repeats an earlier pair at another cost"
       :not_one_character(at) => "a side of the pair at index {at} isn't exactly one character"

@@ -26,8 +26,10 @@ pub spec fn score_in<T: Equal>(grid: Grid<T>) -> F64 {
 
   proof weighted_cells.at_most_worst(grid, grid.a.size, grid.b.size)
 
+  cost = cell(grid, grid.a.size, grid.b.size)
+  if cost == 0 and grid.a != grid.b { return 0.9999999999999999 }  // The largest float below 1.
   most = worst(grid.costs, grid.a.size, grid.b.size)
-  if most == 0 { 1.0 } else { F64(most - cell(grid, grid.a.size, grid.b.size)) / F64(most) }
+  if most == 0 { 1.0 } else { F64(most - cost) / F64(most) }
 }
 
 // What it costs to turn one item into another.

@@ -17,14 +17,17 @@ fn with_pairs(pairs: [NearPair<u8>]) -> WeightedMeasure<u8> {
   WeightedMeasure.new(levenshtein(10, 10, 10), pairs)
 }
 
-test "a pair costs from 1 to the cost to replace" {
-  cost = each(Int.min_value(), 0, 11, Int.max_value())
+test "a pair costs from 0 to the cost to replace" {
+  cost = each(Int.min_value(), -1, 11, Int.max_value())
   expect with_pairs([
     ('a', 'q', 1),
     ('a', 'z', 10),
     ('a', 's', cost),
   ]) fails :pair_cost_out_of_range(2)
 }
+
+expect "{Refusal.pair_cost_out_of_range(2)}"
+  == "the cost of the pair at index 2 isn't from 0 to the cost to replace"
 
 expect with_pairs([('a', 's', 6), ('a', 'a', 6)]) fails :paired_with_itself(1)
 
@@ -61,6 +64,20 @@ test "and for a side that isn't exactly one character" {
   side = each("ph", "", "🇳🇿🇦🇺")
   expect for_text([("a", "s", 6), (side, "f", 3)]) fails :not_one_character(1)
   expect for_text([("f", side, 3)]) fails :not_one_character(0)
+}
+
+test "a free pair is refused for the same faults as any other" {
+  expect for_text([("a", "A", -1)]) fails :pair_cost_out_of_range(0)
+  expect for_text([("a", "a", 0)]) fails :paired_with_itself(0)
+  expect for_text([("a", "A", 0), ("A", "a", 1)]) fails :conflicting_costs(1)
+  expect for_text([("a", "A", 1), ("A", "a", 0)]) fails :conflicting_costs(1)
+  expect for_text([("a", "A", 0), ("A", "a", 0)]).distance("a", "A") == 0
+}
+
+test "a pair may be free, but an edit may not" {
+  free: List<NearPair<Text>> = [("a", "A", 0)]
+  expect WeightedTextMeasure.new(levenshtein(10, 10, 0), free) fails :cost_out_of_range(:replace)
+  expect WeightedTextMeasure.new(with_swaps(10, 10, 10, 0), free) fails :cost_out_of_range(:swap)
 }
 
 test "one character may be several code points" {

@@ -1,0 +1,68 @@
+// Near pairs that cost 0.
+
+import similarity { Costs, NearPair, WeightedMeasure, WeightedTextMeasure }
+import ./samples { levenshtein, varied_costs, with_swaps }
+
+fn with_free_capitals(costs: Costs) -> WeightedTextMeasure {
+  var capitals = List<NearPair<Text>>()
+  for capital in similarity.characters("ABCDEFGHIJKLMNOPQRSTUVWXYZ") {
+    capitals.push((capital, capital.lower_ascii(), 0))
+  }
+
+  WeightedTextMeasure.new(costs, capitals)
+}
+
+test "free capitals add nothing to a distance" {
+  measure = with_free_capitals(levenshtein(10, 10, 10))
+  expect measure.distance("ACCOMODATION", "accommodation") == 10
+  expect measure.score("ACCOMODATION", "accommodation") == 12.0 / 13.0
+  expect measure.distance_within("ACCOMODATION", "accommodation", 10) == 10
+  expect measure.distance_within("ACCOMODATION", "accommodation", 9) is none
+}
+
+test "a free pair can be a link of a chain" {
+  pairs: List<NearPair<Text>> = [("A", "a", 0), ("S", "s", 0), ("a", "s", 6)]
+  measure = WeightedTextMeasure.new(levenshtein(10, 10, 10), pairs)
+  expect measure.distance("cSt", "cAt") == 6
+  expect measure.distance("cAt", "cSt") == 6
+  expect measure.score("cSt", "cAt") == 0.8
+  expect measure.score("cAt", "cSt") == 0.8
+  expect measure.distance("cSt", "cut") == 10
+}
+
+test "swapped items aren't replaced, even for free" {
+  measure = with_free_capitals(with_swaps(10, 10, 10, 7))
+  expect measure.distance("Cta", "cat") == 7
+  expect measure.distance("cTa", "cat") == 20
+}
+
+type Syllable = whistle | slur | trill | buzz
+
+test "a chain of free pairs is free" {
+  pairs: List<NearPair<Syllable>> = [(:whistle, :slur, 0), (:slur, :trill, 0)]
+  measure = WeightedMeasure.new(levenshtein(3, 4, 5), pairs)
+  short: List<Syllable> = [:whistle, :buzz]
+  long: List<Syllable> = [:trill, :buzz, :buzz]
+  expect measure.distance(short, long) == 3
+  expect measure.score(short, long) == 10.0 / 13.0
+  expect measure.distance(long, short) == 4
+  expect measure.score(long, short) == 10.0 / 14.0
+}
+
+test "a free pair puts unequal texts at distance 0, so its measure is no metric" {
+  measure = with_free_capitals(each(varied_costs + [levenshtein(1, 1, 1)]))
+  expect measure.distance("CAT", "cat") == 0
+  expect measure.distance_within("CAT", "cat", 0) == 0
+  expect measure.distance_within("CAT", "cat", -1) is none
+  expect not measure.is_metric()
+}
+
+test "only equal texts score 1, and others at distance 0 score just below it" {
+  measure = with_free_capitals(each(varied_costs))
+  just_below_one = (1.0).nextafter(0.0)
+  expect measure.score("CAT", "cat") == just_below_one
+  expect measure.score_at_least("CAT", "cat", each(0.0, 0.99, just_below_one)) == just_below_one
+  expect measure.score_at_least("CAT", "cat", 1.0) is none
+  expect measure.score_at_least("Cat", "Cat", 1.0) == 1.0
+  expect measure.score("", "") == 1.0
+}
