@@ -1,7 +1,7 @@
 // Near pairs that cost 0.
 
 import similarity { Costs, NearPair, WeightedMeasure, WeightedTextMeasure }
-import ./samples { levenshtein, varied_costs, with_swaps }
+import ./samples { Word, levenshtein, varied_costs, with_swaps }
 
 fn with_free_capitals(costs: Costs) -> WeightedTextMeasure {
   var capitals = List<NearPair<Text>>()
@@ -18,6 +18,15 @@ test "free capitals add nothing to a distance" {
   expect measure.score("ACCOMODATION", "accommodation") == 12.0 / 13.0
   expect measure.distance_within("ACCOMODATION", "accommodation", 10) == 10
   expect measure.distance_within("ACCOMODATION", "accommodation", 9) is none
+}
+
+fn spelled(word: Word) -> Text { word.map(letter => ["a", "A", "b", "B"][letter]).join("") }
+
+test "without swaps, that's the same as comparing in small letters" (one: Word, other: Word) {
+  costs = each(varied_costs.filter(given => given.base is :levenshtein))
+  (a, b) = (spelled(one), spelled(other))
+  expect with_free_capitals(costs).distance(a, b)
+    == WeightedTextMeasure.new(costs, []).distance(a.lower_ascii(), b.lower_ascii())
 }
 
 test "a free pair can be a link of a chain" {

@@ -51,15 +51,16 @@ test "a weighted measure takes any test for == too" (a: Word, b: Word) {
     == plain.weighted_distance<Note>(costs, [], notes(a), notes(b))
 
   // NaN equals no item, so its pair is never used.
-  pairs = [(-0.0, 1.0, 5), (0.0 / 0.0, 1.0, 1), (0.0, 0.0 / 0.0, 1)]
+  pairs = [(-0.0, 1.0, each(5, 0)), (0.0 / 0.0, 1.0, 1), (0.0, 0.0 / 0.0, 1)]
   expect WeightedMeasure.new(costs, pairs).distance(floats(a), floats(b))
     == plain.weighted_distance(costs, pairs, floats(a), floats(b))
 }
 
 test "two items that differ aren't free to replace, even if they equal the same paired item" {
-  pairs = [(Note { pitch: 1 }, Note { pitch: 9 }, 2)]
+  cost = each(2, 0)
+  pairs = [(Note { pitch: 1 }, Note { pitch: 9 }, cost)]
   measure = WeightedMeasure.new(samples.levenshtein(5, 5, 5), pairs)
-  expect measure.distance(notes([0]), [Note { pitch: 10 }]) == 2
+  expect measure.distance(notes([0]), [Note { pitch: 10 }]) == cost
   expect measure.distance(notes([0]), notes([2])) == 5
 }
 
@@ -74,4 +75,11 @@ test "an item that equals several paired items counts as the first that was list
   pairs = each([(low, far, 2), (high, far, 3)], [(high, far, 3), (low, far, 2)])
   measure = WeightedMeasure.new(samples.levenshtein(5, 5, 5), pairs)
   expect measure.distance([middle], [far]) == pairs[0].2
+}
+
+test "the items' own == decides which sequences at distance 0 score 1" {
+  pairs = [(Note { pitch: 0 }, Note { pitch: 3 }, 0)]
+  measure = WeightedMeasure.new(samples.levenshtein(5, 5, 5), pairs)
+  expect measure.score(notes([0]), notes([1])) == 1.0
+  expect measure.score(notes([0]), notes([3])) == (1.0).nextafter(0.0)
 }

@@ -41,6 +41,15 @@ test "one with the label obeys the laws, whatever its costs and pairs" (drawn: D
   expect is_metric_on(all_words("\u{0}\u{1}\u{2}\u{3}", 2), (a, b) => F64(measure.distance(a, b)))
 }
 
+test "one with a free pair breaks the laws, and doesn't have the label" (drawn: DrawnCosts) {
+  costs = samples.levenshtein(drawn.insert, drawn.insert, drawn.replace)
+  pairs = drawn.partly_free_pairs()
+  measure = WeightedMeasure.new(costs, pairs)
+  words = all_words("\u{0}\u{1}\u{2}\u{3}", 1)
+  expect is_metric_on(words, (a, b) => F64(measure.distance(a, b))) == pairs.is_empty()
+  expect measure.is_metric() == pairs.is_empty()
+}
+
 fn is_detour_shorter(measure: Measure, a: Str, b: Str, c: Str) -> Bool {
   gap(measure, a.bytes, b.bytes) + gap(measure, b.bytes, c.bytes) < gap(measure, a.bytes, c.bytes)
 }

@@ -73,9 +73,9 @@ pub fn weighted_distance<T: Equal + Copy>(
 }
 
 // The score for a distance, where the worst is found by measuring two sequences that share nothing.
-pub fn weighted_score(costs: Costs, a_size: Size, b_size: Size, cost: Int) -> F64 {
-  worst = weighted_distance<Int>(costs, [], List.filled(a_size, 1), List.filled(b_size, 2))
-  if a_size + b_size == 0 { 1.0 } else { F64(worst - cost) / F64(worst) }
+pub fn weighted_score<T: Equal>(costs: Costs, a: [T], b: [T], cost: Int) -> F64 {
+  worst = weighted_distance<Int>(costs, [], List.filled(a.size, 1), List.filled(b.size, 2))
+  if a == b { 1.0 } else { min(F64(worst - cost) / F64(worst), (1.0).nextafter(0.0)) }
 }
 
 pub fn jaro_winkler<T: Equal>(a: [T], b: [T]) -> F64 {

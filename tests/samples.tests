@@ -82,6 +82,9 @@ pub const varied_costs: List<Costs> = [
 
 pub type Cost = Int where 1 <= it <= 1000
 
+// Four letters make six pairs.
+pub type FreeCount = Int where 1 <= it <= 6
+
 // Any costs and near pairs, for a test to generate.
 pub data DrawnCosts {
   insert: Cost,
@@ -89,6 +92,7 @@ pub data DrawnCosts {
   replace: Cost,
   swap: Cost?,
   wishes: List<(Letter, Letter, Cost)>,
+  free_count: FreeCount,
 }
 
 pub fn DrawnCosts.costs(self) -> Costs {
@@ -105,5 +109,12 @@ pub fn DrawnCosts.pairs(self) -> List<NearPair<u8>> {
     }
   }
 
+  pairs
+}
+
+// The same pairs, with the first few of them free.
+pub fn DrawnCosts.partly_free_pairs(self) -> List<NearPair<u8>> {
+  var pairs = @pairs()
+  for at in 0..min(@free_count, pairs.size) { pairs[at].2 = 0 }
   pairs
 }

@@ -110,8 +110,9 @@ test "a weighted measure gives the plain table's answers" (
   in_b: Pieces,
 ) {
   sides = ["a", "a\u{301}", "\r", "\r\n"]
+  numbered = each(drawn.pairs(), drawn.partly_free_pairs())
   pairs: List<NearPair<Text>> =
-    drawn.pairs().map(((one, other, cost)) => ("{sides[one]}", "{sides[other]}", cost))
+    numbered.map(((one, other, cost)) => ("{sides[one]}", "{sides[other]}", cost))
   measure = WeightedTextMeasure.new(drawn.costs(), pairs)
   (a, b) = (text_of(in_a), text_of(in_b))
   (a_items, b_items) = (characters(a).map(item => "{item}"), characters(b).map(item => "{item}"))
@@ -120,7 +121,7 @@ test "a weighted measure gives the plain table's answers" (
   expect measure.distance_within(a, b, distance) == distance
   expect measure.distance_within(a, b, distance - 1) is none
 
-  score = plain.weighted_score(drawn.costs(), a_items.size, b_items.size, distance)
+  score = plain.weighted_score(drawn.costs(), a_items, b_items, distance)
   expect measure.score(a, b) == score
   expect measure.score_at_least(a, b, score) == score
   expect measure.score_at_least(a, b, score.nextafter(2.0)) is none

@@ -92,7 +92,7 @@ fn expect_plain_answers<T: Equal + Copy>(costs: Costs, pairs: [NearPair<T>], a: 
     if distance <= limit { expect found == distance } else { expect found is none }
   }
 
-  score = plain.weighted_score(costs, a.size, b.size, distance)
+  score = plain.weighted_score(costs, a, b, distance)
   expect measure.score(a, b) == score
   expect 0.0 <= score <= 1.0 and (score == 1.0) == (a == b)
   expect measure.score_at_least(a, b, score / 2.0) == score
@@ -101,15 +101,17 @@ fn expect_plain_answers<T: Equal + Copy>(costs: Costs, pairs: [NearPair<T>], a: 
 }
 
 test "all short pairs get the plain table's answers" {
-  costs = each(varied_costs)
+  (costs, pair_cost) = (each(varied_costs), each(2, 0))
   words = all_words("abc", 4)
   for a in words {
-    for b in words { expect_plain_answers<u8>(costs, [('a', 'b', 2)], a, b) }
+    for b in words {
+      expect_plain_answers<u8>(costs, [('a', 'b', pair_cost)], a, b)
+    }
   }
 }
 
 test "so do longer pairs, at any costs" (drawn: DrawnCosts, a: Word, b: Word) {
-  expect_plain_answers<u8>(drawn.costs(), drawn.pairs(), a, b)
+  expect_plain_answers<u8>(drawn.costs(), each(drawn.pairs(), drawn.partly_free_pairs()), a, b)
 }
 
 test "so do pairs of thousands of items" {
@@ -119,8 +121,14 @@ test "so do pairs of thousands of items" {
   expect_plain_answers<u8>(costs, [(0, 1, 1), (2, 1, 3)], a, b)
 }
 
+test "and so do those, with a free pair" {
+  set_time_limit(120s)
+  (a, b) = samples.long_pair(each(Likeness.all))
+  expect_plain_answers<u8>(with_swaps(10, 8, 10, 7), [(0, 1, 0), (2, 1, 3)], a, b)
+}
+
 test "neither the pairs' order nor repeating them matters" (drawn: DrawnCosts, a: Word, b: Word) {
-  pairs = drawn.pairs()
+  pairs = each(drawn.pairs(), drawn.partly_free_pairs())
   turned = pairs.reversed().map(((one, other, cost)) => (other, one, cost))
   expect WeightedMeasure.new(drawn.costs(), each(turned, turned + pairs)).distance(a, b)
     == WeightedMeasure.new(drawn.costs(), pairs).distance(a, b)
