@@ -65,6 +65,8 @@ fn main() {
   check_text_cut_offs("mixed", "a", "日")
 
   check_keyboard()
+  check_free_capitals()
+  check_free_items(long)
   check_many_pairs()
   for (insert, delete, replace) in [(10, 10, 10), (1, 1000, 1000), (1000, 1, 1), (1, 1, 1000)] {
     check_costs(Costs { base: :levenshtein, insert, delete, replace }, long, unlike)
@@ -98,6 +100,31 @@ fn check_keyboard() {
   slipped = "sbcd{"abcd".repeat(249_998)}sbcd"
   check("keyboard, alike", () => keyboard.distance(text, slipped) == 12)
   check("keyboard, cut off", () => keyboard.distance_within(text, "z".repeat(million), 30) is none)
+}
+
+// Free replacements don't widen the band, however many there are.
+fn check_free_capitals() {
+  var capitals = List<NearPair<Text>>()
+  for capital in similarity.characters("ABCDEFGHIJKLMNOPQRSTUVWXYZ") {
+    capitals.push((capital, capital.lower_ascii(), 0))
+  }
+
+  measure = WeightedTextMeasure.new(Costs { ..typing, base: :levenshtein }, capitals)
+  (small, large) = ("abcd".repeat(250_000), "ABCD".repeat(250_000))
+  check("free capitals, alike", () => measure.distance(small, "{large}z") == 10)
+  check("free capitals, score", () => measure.score(small, large) == (1.0).nextafter(0.0))
+  check("free capitals, cut off", () => {
+    measure.distance_within(small, "Z".repeat(million), 30) is none
+  })
+}
+
+fn check_free_items(long: [Int]) {
+  measure = WeightedMeasure.new(typing, List.filled_by(26, item => (item, item + 26, 0)))
+  raised = long.map(item => item + 26)
+
+  // This takes an insertion, a replacement and a deletion.
+  alike = [99] + raised[..500_000] + [99] + raised[500_001..million - 1]
+  check("free items, alike", () => measure.distance(long, alike) == 30)
 }
 
 // However lopsided the costs are, a few edits take only a narrow band of the table.
