@@ -13,7 +13,7 @@ import ./lemmas/cheapest_script
 import ./lemmas/perfect_score
 import ./lemmas/replacements { Chain, chain_cost, is_chain }
 import ./lemmas/scripts
-import ./lemmas/weighted_basics { costs_are_one }
+import ./lemmas/weighted_basics { costs_are_one, differ_only_for_free }
 import ./lemmas/weighted_scripts
 import ./similarity {
   Costs, EditMeasure, Measure, NearPair, WeightedMeasure, WeightedTextMeasure, characters, distance,

@@ -137,6 +137,7 @@ fn weighted_score_at_least<T: Equal>(given: Comparison<T>, min_score: F64) -> F6
 
   worst = given.costs.worst(given.a.size, given.b.size)
   prove expected == score_at_distance(given, exact)
+  prove expected <= share(worst - exact, worst) by { whole_share_is_one(worst) }
   proof share_never_falls(worst - exact, worst, worst)
   needed = try cut_off.least_count(worst, min_score, saved => share(saved, worst))
   proof share_never_falls(worst - exact, needed - 1, worst)
@@ -160,3 +161,5 @@ fn score_at_distance<T: Equal>(given: Comparison<T>, cost: Total) -> F64 {
 proof fn share_never_falls(less: Int, more: Int, whole: Int) {
   claim if 0 <= less <= more <= whole <= 1 << 60 { share(less, whole) <= share(more, whole) }
 }
+
+proof fn whole_share_is_one(whole: Total) { claim share(whole, whole) == 1.0 }

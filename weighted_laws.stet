@@ -68,6 +68,31 @@ pub proof fn unrelated_sequences_are_worst<T: Equal>(measure: WeightedMeasure<T>
   weighted_basics.unrelated_is_worst(weights, a, b, a.size, b.size)
 }
 
+pub proof fn only_free_replacements_cost_nothing<T: Equal>(
+  measure: WeightedMeasure<T>,
+  a: [T],
+  b: [T],
+) {
+  claim (measure.distance(a, b) == 0) == differ_only_for_free(measure.weights(), a, b)
+
+  weighted_basics.zero_if_free(measure.weights(), a, b)
+}
+
+// So the score's exception, for unequal sequences at distance 0, never touches such a measure.
+pub proof fn nothing_is_free_without_a_free_pair<T: Equal>(
+  weights: Weights<T>,
+  costs: Costs,
+  pairs: [NearPair<T>],
+  a: [T],
+  b: [T],
+) {
+  require is_made_from(weights, costs, pairs), every pair in pairs { pair.2 > 0 }
+  claim not weights.chains.has_free_link
+  claim (weighted_recurrence.distance(weights, a, b) == 0) == (a == b)
+
+  weighted_basics.zero_if_equal(weights, a, b)
+}
+
 // This goes by the label, so a measure can't be called a metric without the proof.
 pub proof fn weighted_metrics_obey_the_laws<T: Equal>(
   measure: WeightedMeasure<T>,

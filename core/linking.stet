@@ -24,17 +24,22 @@ pub spec fn agree(links: [Link]) -> Bool {
   }
 }
 
+pub spec fn any_is_free(links: [Link]) -> Bool {
+  any link in links { link.cost == 0 }
+}
+
 // The cost of one step between two items, by the first `count` links.
 pub spec fn direct(links: [Link], count: Int, from: Int, to: Int) -> Int {
   opaque
 
   require count <= links.size
-  claim 0 <= result <= unlinked and (result == 0) == (from == to)
+  claim 0 <= result <= unlinked
+  claim if from == to { result == 0 }
   claim if result == unlinked {
     every at in 0..count { not joins(links[at], from, to) }
   }
 
-  claim if 0 < result < unlinked {
+  claim if from != to and result < unlinked {
     any at in 0..count { joins(links[at], from, to) and links[at].cost == result }
   }
 
@@ -52,7 +57,8 @@ pub spec fn cheapest(links: [Link], vias: Int, from: Int, to: Int) -> Int {
   opaque
 
   decreases max(vias, 0)
-  claim 0 <= result <= direct(links, links.size, from, to) and (result == 0) == (from == to)
+  claim 0 <= result <= direct(links, links.size, from, to)
+  claim if result == 0 { from == to or any_is_free(links) }
 
   if vias <= 0 { return direct(links, links.size, from, to) }
   via = vias - 1

@@ -92,7 +92,8 @@ pub spec fn same<T: Equal>(grid: Grid<T>, i: Int, j: Int) -> Bool {
 pub spec fn pairing<T: Equal>(grid: Grid<T>, i: Int, j: Int) -> Int {
   opaque
 
-  claim 0 <= result <= grid.costs.replace and (result == 0) == same(grid, i, j)
+  claim 0 <= result <= grid.costs.replace
+  claim if same(grid, i, j) { result == 0 } else { result > 0 or grid.chains.has_free_link }
 
   if same(grid, i, j) { return 0 }
   if not (0 <= i < grid.a_numbers.size and 0 <= j < grid.b_numbers.size) {

@@ -30,24 +30,31 @@ proof fn mirror<T: Equal>(weights: Weights<T>, a: [T], b: [T], i: Int, j: Int) {
   }
 }
 
-pub proof fn zero_if_equal<T: Equal>(weights: Weights<T>, a: [T], b: [T]) {
-  claim (distance(weights, a, b) == 0) == (a == b)
-
-  grid = grid_of(weights, a, b)
-  weighted_cells.size_gap(grid, a.size, b.size)
-  if a == b {
-    weighted_scripts.keep_run(grid, 0, 0, a.size)
-  } else if cell(grid, a.size, b.size) == 0 {
-    only_matches_are_free(grid, a.size)
-  }
+pub spec fn differ_only_for_free<T: Equal>(weights: Weights<T>, a: [T], b: [T]) -> Bool {
+  a.size == b.size and every at in 0..a.size { replacing(weights, a[at], b[at]) == 0 }
 }
 
-proof fn only_matches_are_free<T: Equal>(grid: Grid<T>, size: Int) {
-  require size >= 0, cell(grid, size, size) == 0
-  decreases size
-  claim every at in 0..size { same(grid, at, at) }
+pub proof fn zero_if_free<T: Equal>(weights: Weights<T>, a: [T], b: [T]) {
+  claim (distance(weights, a, b) == 0) == differ_only_for_free(weights, a, b)
 
-  if size > 0 { only_matches_are_free(grid, size - 1) }
+  weighted_cells.size_gap(grid_of(weights, a, b), a.size, b.size)
+  if a.size == b.size { only_pairings_are_free(weights, a, b, a.size) }
+}
+
+proof fn only_pairings_are_free<T: Equal>(weights: Weights<T>, a: [T], b: [T], size: Int) {
+  require 0 <= size <= min(a.size, b.size)
+  decreases size
+  claim (cell(grid_of(weights, a, b), size, size) == 0)
+    == every at in 0..size { replacing(weights, a[at], b[at]) == 0 }
+
+  if size > 0 { only_pairings_are_free(weights, a, b, size - 1) }
+}
+
+pub proof fn zero_if_equal<T: Equal>(weights: Weights<T>, a: [T], b: [T]) {
+  require not weights.chains.has_free_link
+  claim (distance(weights, a, b) == 0) == (a == b)
+
+  zero_if_free(weights, a, b)
 }
 
 pub proof fn triangle<T: Equal>(weights: Weights<T>, a: [T], b: [T], c: [T]) {
@@ -63,7 +70,7 @@ pub proof fn perfect_if_equal<T: Equal>(weights: Weights<T>, a: [T], b: [T]) {
   claim (score(weights, a, b) == 1.0) == (a == b)
 
   most = worst(weights.costs, a.size, b.size)
-  zero_if_equal(weights, a, b)
+  zero_if_free(weights, a, b)
   weighted_cells.at_most_worst(grid_of(weights, a, b), a.size, b.size)
   if most > 0 { only_the_whole_is_one(most - distance(weights, a, b), most) }
 }
@@ -93,14 +100,18 @@ pub proof fn unrelated_is_worst<T: Equal>(weights: Weights<T>, a: [T], b: [T], i
 
 pub spec fn costs_are_one<T: Equal>(weights: Weights<T>) -> Bool {
   costs = weights.costs
-  costs.insert == costs.delete == costs.replace == 1 and (costs.swap is none or costs.swap == 1)
+  costs.insert == costs.delete == costs.replace == 1
+    and (costs.swap is none or costs.swap == 1)
+    and not weights.chains.has_free_link
 }
 
 pub proof fn same_as_base<T: Equal>(weights: Weights<T>, a: [T], b: [T]) {
   require costs_are_one(weights)
   claim distance(weights, a, b) == recurrence.distance(base_of(weights), a, b)
   claim worst(weights.costs, a.size, b.size) == max(a.size, b.size)
+  claim (distance(weights, a, b) == 0) == (a == b)
 
+  zero_if_equal(weights, a, b)
   same_cell(weights, a, b, a.size, b.size)
 }
 
