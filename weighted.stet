@@ -138,6 +138,8 @@ fn weighted_score_at_least<T: Equal>(given: Comparison<T>, min_score: F64) -> F6
   worst = given.costs.worst(given.a.size, given.b.size)
   prove expected == score_at_distance(given, exact)
   prove expected <= share(worst - exact, worst) by { whole_share_is_one(worst) }
+
+  // Saving more never gives a smaller share, so `needed` parts the shares in range from the rest.
   proof share_never_falls(worst - exact, worst, worst)
   needed = try cut_off.least_count(worst, min_score, saved => share(saved, worst))
   proof share_never_falls(worst - exact, needed - 1, worst)
