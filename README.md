@@ -69,12 +69,36 @@ test "a slip onto the next key is cheap" {
 
 `WeightedMeasure` has the same calls for lists, as in `WeightedMeasure<Syllable>.new(costs, [(:whistle, :trill, 2)])`. It keeps a copy of each item that's in a pair.
 
-- **The base** is `:levenshtein` or `:restricted_damerau(swap: cost)`. Each cost is from 1 to 1,000.
-- **A near pair** is two items and what replacing either by the other costs, from 1 up to `replace`. The pairs' order doesn't matter, and one may be repeated at the same cost. That takes an ordinary `==`: an item that equals several paired items counts as the first.
+- **The base** is `:levenshtein` or `:restricted_damerau(swap: cost)`. Each edit's cost is from 1 to 1,000.
+- **A near pair** is two items and what replacing either by the other costs, from 0 up to `replace`. The pairs' order doesn't matter, and one may be repeated at the same cost. That takes an ordinary `==`: an item that equals several paired items counts as the first.
 - **`new` fails** with a `Refusal`, which prints as a sentence. `:cost_out_of_range` names the edit. `:pair_cost_out_of_range`, `:paired_with_itself`, `:conflicting_costs` and, for text, `:not_one_character` give the pair's index in your list, from 0.
-- **The distance** is the least total cost of the base's edits that turn the first sequence into the second, and its cut-off is a cost too. A replacement costs the cheapest chain of near pairs between its items, or `replace` if that's less. Swapped items are edited no further.
-- **The score** is (worst − distance) / worst, where worst is the distance between sequences of the same lengths with no item in common and no near pairs. Two empty sequences score 1.
-- **`is_metric()`** is true exactly when the base is Levenshtein and `insert` equals `delete`.
+- **The distance** is the least total cost of the base's edits that turn the first sequence into the second, and its cut-off is a cost too. A replacement costs the cheapest chain of near pairs between its items, or `replace` if that's less. Swapped items are edited no further, even for free.
+- **The score** is (worst − distance) / worst, where worst is the distance between sequences of the same lengths with no item in common and no near pairs. Two empty sequences score 1. Only equal sequences do, so unequal ones at distance 0 get the largest float below 1.
+- **`is_metric()`** is true exactly when the base is Levenshtein, `insert` equals `delete` and no pair is free.
+
+### Free capitals
+A pair that costs 0 is free. To make capitals free, pair each one with its small letter:
+
+```stet
+import local/similarity { Costs, NearPair, WeightedTextMeasure }
+
+test "capitals are free" {
+  var capitals = List<NearPair<Text>>()
+  for capital in similarity.characters("ABCDEFGHIJKLMNOPQRSTUVWXYZ") {
+    capitals.push((capital, capital.lower_ascii(), 0))
+  }
+
+  costs = Costs { base: :levenshtein, insert: 10, delete: 10, replace: 10 }
+  spelling = WeightedTextMeasure.new(costs, capitals)
+
+  expect spelling.distance_within("ACCOMODATION", "accommodation", 20) == 10
+  expect spelling.distance("CAT", "cat") == 0
+  expect spelling.score("CAT", "cat") == 0.9999999999999999
+  expect not spelling.is_metric()
+}
+```
+
+Accents work the same way, as in `("é", "e", 0)`, with a pair for each encoding that your texts use. To find the sequences that differ only by free replacements, use a `max_distance` of 0, since a `min_score` of 1 finds only equal ones.
 
 ## Speed
 The worst case grows with the product of the lengths, and memory with their sum. An edit distance takes at most about the longer length times the distance or the cut-off, whichever is less. A text is always read to its end first, whatever the cut-off. On one core, for the three edit measures:
@@ -94,7 +118,7 @@ A weighted distance takes about the length times the number of edits, whatever t
 |-|-|
 | Two words, with a cut-off of about 2 edits | 0.5 µs |
 | Two words, with no cut-off | 2 µs |
-| A million characters each, a few edits apart | 0.1 s |
+| A million characters each, a few edits and any number of free replacements apart | 0.1 s |
 | A million unrelated characters each, with a cut-off of a few edits | 40 ms |
 | A million characters each, 1,000 edits apart | 22 s |
 | 20,000 unrelated characters each, with no cut-off | 12 s |
@@ -117,13 +141,14 @@ For the weighted measures, whose laws are in weighted_laws.stet:
 - `new` fails exactly for the faults above. Otherwise the measure has the costs and pairs that it was given, and the label above.
 - Each distance is the one that the weighted recurrence defines (core/weighted_recurrence.stet), and its score follows the formula above.
 - Some edits make the change for that cost, and none do for less. Under restricted Damerau, that's among edits that go from left to right and touch no stretch twice. A replacement costs the cheapest chain of near pairs, or the ordinary cost if that's less. The worst is the distance between sequences with nothing shared or near.
-- With every cost 1, each distance and score is exactly the base measure's.
+- A distance is 0 exactly when the sequences differ only by free replacements. Without a free pair, that's exactly when they're equal.
+- With every cost 1, the pairs' included, each distance and score is exactly the base measure's.
 - A cut-off never changes a distance or a score that's in range, and every other pair gives none.
 - A score lies between 0 and 1. For sequences of up to 2⁴⁰ items (a trillion), it's 1 exactly when they're equal.
 - A measure that says it's a metric is one, whatever its costs and pairs.
 - Every call returns or is refused, given enough memory.
 
-These too are checked for Ints, and all but the third point for a text's characters.
+These too are checked for Ints, and all but the third and fourth points for a text's characters.
 
 ## What's only tested
 - That `characters` splits other text where a person would, and loses none of it. So two texts at distance 0, or with a score of 1, are proved to have equal characters, and only tested to be `==`.
