@@ -176,7 +176,7 @@ proof fn next_edit<T: Equal>(weights: Weights<T>, a: [T], b: [T], change: Edit<T
   keep_run(grid_of(weights, a, c), i, j, c.size - j - rest)
 }
 
-proof fn keep_run<T: Equal>(grid: Grid<T>, i: Int, j: Int, size: Int) {
+pub proof fn keep_run<T: Equal>(grid: Grid<T>, i: Int, j: Int, size: Int) {
   require size >= 0, every column in j..j + size { same(grid, column + i - j, column) }
   decreases size
   claim cell(grid, i + size, j + size) <= cell(grid, i, j)
