@@ -126,33 +126,36 @@ A weighted distance takes about the length times the number of edits, whatever t
 For lists, a call first searches the paired items for each of its own, whatever the cut-off. That adds 1.5 s for a million `Text` items each and 300 paired ones. Making a measure from 5,000 pairs among 300 items takes about 10 ms, and at worst that grows with the cube of the paired items. The measure's memory grows with their square, from 180 KB for 300 to 200 MB for 10,000.
 
 ## What's proved
-For all eight calls without costs, where a `text_` call measures the lists that `characters` gives:
-- Each edit distance is the one that its textbook recurrence defines (core/recurrence.stet), and its score follows the formula above. For Levenshtein and unrestricted Damerau, that many edits are enough and no fewer will do.
+The proofs cover **lists of Ints, and texts**, where a text is the list that `characters` gives. Lists of any other item, even words or the syllables above, are only tested. The proofs take the claims of Stet's own libraries as given.
+
+For the eight calls without costs (proved.stet):
+- Each edit distance is the textbook's (core/recurrence.stet), and its score is 1 − distance / the longer length.
 - Jaro-Winkler finds the textbook's matches, transpositions and prefix (core/jaro_textbook.stet). Its score is their exact fraction, taken to within 2⁻⁵⁷ and then rounded to a float, and the exact fraction decides the threshold of 0.7.
 - Under all four measures, a cut-off never changes a distance or a score that's in range, and every other pair gives none.
 - A score lies between 0 and 1, and is 1 exactly when the sequences are equal.
 - Every measure that says it's a metric is symmetric, is zero only for equal sequences and obeys the triangle inequality.
 - The shortcut that compares ASCII text by its bytes changes no answer.
-- Every call returns, given enough memory and a measure that it takes.
+- Every call returns, given enough memory, unless it asks for Jaro-Winkler's distance.
 
-All of this is checked for items that are Ints, and all but "that many edits are enough and no fewer will do" for a text's characters too. The laws are in proved.stet. The proofs take the claims of Stet's own libraries as given.
-
-For the weighted measures, whose laws are in weighted_laws.stet:
-- `new` fails exactly for the faults above. Otherwise the measure has the costs and pairs that it was given, and the label above.
-- Each distance is the one that the weighted recurrence defines (core/weighted_recurrence.stet), and its score follows the formula above.
-- Some edits make the change for that cost, and none do for less. Under restricted Damerau, that's among edits that go from left to right and touch no stretch twice. A replacement costs the cheapest chain of near pairs, or the ordinary cost if that's less. The worst is the distance between sequences with nothing shared or near.
-- A distance is 0 exactly when the sequences differ only by free replacements. Without a free pair, that's exactly when they're equal.
+For the weighted measures (weighted_laws.stet):
+- `new` fails exactly for the faults listed under [Costs](#costs). Otherwise the measure has the costs and pairs that it was given, and `is_metric()` follows the rule there.
+- Each distance is the textbook's weighted one (core/weighted_recurrence.stet), and its score follows the rule under Costs.
 - With every cost 1, the pairs' included, each distance and score is exactly the base measure's.
 - A cut-off never changes a distance or a score that's in range, and every other pair gives none.
 - A score lies between 0 and 1. For sequences of up to 2⁴⁰ items (a trillion), it's 1 exactly when they're equal.
 - A measure that says it's a metric is one, whatever its costs and pairs.
 - Every call returns or is refused, given enough memory.
 
-These too are checked for Ints, and all but the third and fourth points for a text's characters.
+These are proved for lists of Ints alone, and not for texts:
+- A Levenshtein or unrestricted Damerau distance is the fewest edits that make the change.
+- A weighted distance is the cost of the cheapest edits that make the change. Under restricted Damerau, that's among edits that go from left to right and touch no stretch twice.
+- A replacement costs the cheapest chain of near pairs, or the ordinary cost if that's less.
+- The "worst" in a weighted score is the distance between sequences of those lengths with nothing shared or near.
+- A weighted distance is 0 exactly when the sequences differ only by free replacements. Without a free pair, that's exactly when they're equal.
 
 ## What's only tested
 - That `characters` splits other text where a person would, and loses none of it. So two texts at distance 0, or with a score of 1, are proved to have equal characters, and only tested to be `==`.
-- That other items, such as floats and types with their own `==`, get the textbook's answers.
+- That other items, such as words, floats and types with their own `==`, get the textbook's answers. The exception is near pairs of items whose `==` has a tolerance: a pair of unequal items can be refused, and a distance can be more than the cheapest (see REVIEWS.md).
 - That the textbook definitions are written down rightly. The calls are compared with published values, and with plain versions on all short words, on generated ones, and on a few pairs of thousands of items.
 - That a refusal names the right cost or pair, and that reordering or repeating near pairs changes no answer.
 - That Jaro-Winkler's score is the very nearest float to its fraction. It's compared with big integers on pairs of over 100,000 items, and on counts up to the largest size that a list can have.
