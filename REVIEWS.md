@@ -32,3 +32,58 @@ All from programs outside the project that add the package, as a user would.
 - Splitting of Indic, Thai, Khmer and emoji characters, and lists with NaN and −0.
 - README.md's examples, which pass.
 - Releases under `must not panic` with ten kinds of item that slow/item_types.sh doesn't have, which all pass.
+
+## 2027-01-06, at efadba2 (a second look at the same code)
+Two more bugs, which both need items with their own `==`. No wrong answer was found for texts or ordinary items.
+
+### Bug 1: a program that scores its own items can't be released
+Add the package to an empty project, with this as src/main.stet. Its `Note` is that of tests/items.tests, and it has no `must` line.
+
+```stet
+import local/similarity
+
+type Note { pitch: Int }
+Note is Equal { fn equals(self, other: Note) -> Bool { (@pitch - other.pitch).abs() <= 1 } }
+
+fn main() {
+  a: List<Note> = [Note { pitch: 1 }, Note { pitch: 5 }]
+  b: List<Note> = [Note { pitch: 5 }, Note { pitch: 1 }]
+  Console.print("{similarity.score(:jaro_winkler, a, b)}")
+}
+```
+
+`stet release --fresh` should pass, since rule 6 in NOTES.md and README.md say that a program can be released whatever its items are. `stet build` passes and the program runs, but the release fails after about 80 s, and builds nothing:
+
+```
+deps/local.similarity/core/jaro.stet:112:29: error: unproved: This index may be out of range, and `must not panic` covers it. This is in package `local/similarity`. Its author needs to fix it.
+```
+
+- **It also fails** for `score(:levenshtein, …)` and `score_at_least(:damerau, …)`, and with `--thorough`. `distance` and a weighted `score` can be released.
+- **It needs no tolerance.** It fails where `equals` is `(@pitch - other.pitch) % 12 == 0` (the same note in any octave), or `@pitch.abs() == other.pitch.abs()`. It passes for `@pitch % 12 == other.pitch % 12`, and for a tolerance on an F64 or a u8.
+- **Try it with `--fresh` or an empty cache.** Two such programs passed after other releases on the same machine, and then failed with `--fresh`.
+- **slow/item_types.sh misses it.** That script passes from an empty cache, though its own `Beat` fails in the program above.
+
+### Bug 2: Jaro-Winkler gives unequal sequences a score of 1
+Take the same `Note`, with the pitches [62, 61, 70, 80] and [60, 62, 70, 80]. The lists aren't `==`, and the other three measures score them 0.75.
+
+| Call | Right answer | The program's |
+|-|-|-|
+| `score(:jaro_winkler, a, b)`, either way | Less than 1 | 1 |
+| `score_at_least(:jaro_winkler, a, b, 1.0)` | none | 1 |
+
+Rule 4 and README.md say that only equal sequences score 1. README.md's exceptions for a tolerance cover a metric's laws and near pairs, and this is neither. But the textbook's score, with NOTES.md's rounding, is 1 here too. So rules 1 and 4 conflict, and the owner may prefer to give rule 4 an exception.
+
+### Known gaps, for the owner to decide
+All are within the product of the lengths. The times are from a release, with up to three calls running on four cores.
+- **A sequence that's cut short takes minutes without a cut-off.** Levenshtein from a million random items to their own first 950,000 took 10 s. To their first half, it was stopped after nearly 9 minutes. With a cut-off of 500,000, that pair gets its answer in 13 ms.
+- **Lists with thousands of pairs miss the tickets' "few seconds".** With 5,000 words each paired freely with its capitalized form, a million words that differ by free replacements and one insertion took 10 s. At a cut-off of three edits, a million unrelated words took 17 s, and a million against one word took 11 s, though their lengths alone rule them out. README.md names this cost, but only times 300 paired items.
+- **Jaro-Winkler is slow on long pairs that are alike.** A million items, with every tenth replaced by a new one, took 127 s one way and 33 s the other.
+- **Lopsided costs blunt a cut-off.** A million items against 1,001,000 unrelated ones, with a cut-off of 1,000 insertions and 3 replacements, took 14 ms at costs of 10, 10, 10, and 4 s at 1,000, 1,000, 1.
+- **README.md's way to ignore case isn't enough for Turkish.** After `unicode.name_key`, "İstanbul" is still 1 from "istanbul", and "ISPARTA" from "ısparta".
+
+### What else was tried
+All from programs outside the project that add the package.
+- Releases of a web page, a server, a measure made in a constant, a caller with a claim of its own, and libraries for Python, JavaScript and Wasm. All pass, as does `stet prove deps`. Four tasks that shared a measure got the right answers.
+- 20,000 random pairs of texts through those three libraries, with the least and greatest Int as cut-offs, and Jaro-Winkler at 65,535 to 65,537 and 200,000 characters. They agreed to the bit.
+- 200,000 random cases as optionals, Sets, F32s with −0, and bytes with their own `==`. Each gave the answers and refusals that Ints do. As notes, they kept symmetry, the score's cut-off and the rule for costs of 1, and 29 showed bug 2.
+- `characters` against Perl's splitting, for each of Unicode 14's code points in five settings, and on 100,000 hard mixes. They differ only for U+11A3A, and for 651 symbols such as ★ after an emoji and a joiner. That looks like a difference of Unicode versions, which wasn't confirmed. A run of a million conjuncts, jamo or joined emoji split in 30 ms or less.
