@@ -87,3 +87,35 @@ All from programs outside the project that add the package.
 - 20,000 random pairs of texts through those three libraries, with the least and greatest Int as cut-offs, and Jaro-Winkler at 65,535 to 65,537 and 200,000 characters. They agreed to the bit.
 - 200,000 random cases as optionals, Sets, F32s with −0, and bytes with their own `==`. Each gave the answers and refusals that Ints do. As notes, they kept symmetry, the score's cut-off and the rule for costs of 1, and 29 showed bug 2.
 - `characters` against Perl's splitting, for each of Unicode 14's code points in five settings, and on 100,000 hard mixes. They differ only for U+11A3A, and for 651 symbols such as ★ after an emoji and a joiner. That looks like a difference of Unicode versions, which wasn't confirmed. A run of a million conjuncts, jamo or joined emoji split in 30 ms or less.
+
+## 2027-01-07, at 537510a (a third look at the same code)
+One more bug, which is about time, and shows on plain texts. No new wrong answer was found. The code hasn't changed, so the three bugs above are still open.
+
+### Bug: a weighted cut-off doesn't stop early when one sequence is much longer
+Take a `WeightedTextMeasure` with Levenshtein at 10, 10, 10 and no pairs. Let `a` be "a" repeated 150,000 times, and `b` be "b" repeated 300,000 times. The times are from a release, with up to three calls running on four cores.
+
+| Call | Answer | The program's time | The same question without costs |
+|-|-|-|-|
+| `distance_within(a, b, 1_500_020)` | none | 191 s | 4 ms |
+| `score_at_least(a, b, 0.5)` | none | 184 s | 2 ms |
+| The same, on random letters of those lengths | none | 228 s | 2 ms |
+
+The answers are right, but each should take well under a second. The first cut-off allows the 150,000 insertions that the lengths call for, and two more edits, so the pair is certain to be out of range by the third letter of `a`. SPEC.md says that a cut-off lets a call "stop once a pair is certain to be too far apart", and rule 5 in NOTES.md says that it "gives up early on a pair with too many edits". Here it saves nothing: `a` against "a" repeated 300,000 times, which is in range, took 199 s. A user would meet this when looking for long documents that are at least half alike.
+
+- **It happens either way round.** `distance_within(b, a, 1_500_020)` took 107 s.
+- **Smaller gaps show it too.** Take a million letters against unrelated ones, with a cut-off of the gap and two edits. Gaps of 10,000, 30,000 and 100,000 took 0.8 s, 8 s and 79 s, and at most 4 ms without costs.
+- **It needs no lopsided costs.** The last review listed a slow cut-off at such costs as a gap, and found 10, 10, 10 quick, but its lengths differed by only 1,000.
+
+README.md warns that a weighted distance is slow on long pairs with many edits, and these times are within the product of the lengths. But it names only Jaro-Winkler's cut-off as one that saves less.
+
+### Known gap, for the owner to decide
+- **A program whose items are trees can't say `must not panic`.** With `type Tree = leaf(Int) | node(List<Tree>)` and a call of `score`, the release fails, since comparing two trees may run out of stack. It passes without that line. This is Stet's rule, and slow/item_types.sh allows for it, but README.md's last line says "whatever its items are, even if it says `must not panic`".
+
+### What else was tried
+All from programs outside the project that add the package.
+- The package as it was before free pairs (e855e97) against today's, for the ticket's "same answers as today". On 200,000 random cases, each as Ints, notes, one-sided wildcards, floats with NaN and texts, the answers and refusals were the same. So were the times, for words and for a million letters.
+- Releases with `--fresh` that make a single call, as the last review's bug 1 does, with 37 kinds of item. All pass, as do distances, scores and weighted calls on fractions, wildcards, bit masks and items compared through a table. So do callers that say `must terminate`, and a program that uses the package through another one.
+- 30,000 cases whose `==` is a random relation, which needn't be reflexive, symmetric or transitive, against a model in Python. There was no difference under the four measures, or under costs with no pairs.
+- 20,000 cases with up to 100 pairs, each as 12 kinds of item, such as i8, i128, tuples, variants and Decimals. Each gave the answers and refusals that Ints do.
+- README.md's way to ignore case and encoding, on 32,000 pairs of a character and its other cases or its decomposed form. Only the Turkish ı, already listed, wasn't at distance 0.
+- A million ideographs with 5,000 free pairs, all replaced, and 3 to 30 insertions near the end, which took 0.7 to 3 s. Making a measure from all 499,500 pairs of 1,000 characters took 2 s.
