@@ -1,7 +1,7 @@
 #!/bin/sh
 # Releases a program for each kind of item that `==` can compare, which test/release.sh only samples.
-# Each must be released, and give the same answers. It takes some minutes, so run it by hand from the
-# package's top, after any change to generic code or its proofs.
+# Each must be released with nothing cached, and give the same answers. It takes some minutes, so run
+# it by hand from the package's top, after any change to generic code or its proofs.
 set -e
 package=$PWD
 program=$(mktemp -d)
@@ -47,7 +47,8 @@ fn main() {
   Console.print("{weighted.distance(a, b)} {is_costly} {weighted.score(a, b)} {cut}")
 }
 END
-  if stet release > log 2>&1 && test "$(out/main)" = "$expected"; then
+  rm -rf proofs
+  if stet release --fresh > log 2>&1 && test "$(out/main)" = "$expected"; then
     echo "passed: $1"
   else
     echo "FAILED: $1"
@@ -80,6 +81,8 @@ check 'Note' 'Note { pitch: 1.0 }' 'Note { pitch: 2.0 }' 'type Note { pitch: F64
 Note is Equal { fn equals(self, other: Note) -> Bool { (@pitch - other.pitch).abs() < 0.5 } }'
 check 'Word' 'Word { text: "a" }' 'Word { text: "b" }' 'type Word { text: Text }
 Word is Equal { fn equals(self, other: Word) -> Bool { @text.equals_no_case_ascii(other.text) } }'
+check 'Step' 'Step { pitch: 1 }' 'Step { pitch: 5 }' 'type Step { pitch: i32 }
+Step is Equal { fn equals(self, other: Step) -> Bool { (Int(@pitch) - other.pitch) % 12 == 0 } }'
 
 # Comparing two of these may itself panic, by running out of stack or by overflow.
 must="must only panic explicitly"

@@ -1,0 +1,67 @@
+#!/bin/sh
+# A user's release has to show again, for its own items, that no guard in generic code can fail. If
+# that takes the package's claims, it has to prove those too, and for some items it can't. So each
+# such guard has to be one that a plain check rules out. This tries every call on several kinds of
+# item, and fails if a guard is left in any file that has a type parameter.
+set -e
+mkdir -p tmp
+folder=$(mktemp -d tmp/guards.XXXXXX)
+trap 'rm -rf "$folder"' EXIT
+cat > "$folder/main.stet" <<'EOF'
+import similarity { Costs, Measure, WeightedMeasure }
+
+type Near { pitch: Int }
+type Octave { pitch: Int }
+type Tuned { pitch: F64 }
+type Chord { pitches: List<Int> }
+
+Near is Equal {
+  fn equals(self, other: Near) -> Bool { (@pitch - other.pitch).abs() <= 1 }
+}
+
+Octave is Equal {
+  fn equals(self, other: Octave) -> Bool { (@pitch - other.pitch) % 12 == 0 }
+}
+
+Tuned is Equal {
+  fn equals(self, other: Tuned) -> Bool { (@pitch - other.pitch).abs() < 0.5 }
+}
+
+Chord is Equal {
+  fn equals(self, other: Chord) -> Bool { @pitches.any(pitch => other.pitches.has(pitch)) }
+}
+
+const costs = Costs { base: :restricted_damerau(swap: 7), insert: 10, delete: 10, replace: 10 }
+
+fn make_every_call<T: Equal + Copy>(one: T, other: T) {
+  (a, b) = ([one, other], [other, one])
+  for measure in Measure.all {
+    _ = similarity.score(measure, a, b)
+    _ = similarity.score_at_least(measure, a, b, 0.5)
+  }
+
+  _ = similarity.distance(:damerau, a, b)
+  _ = similarity.distance_within(:damerau, a, b, 1)
+
+  weighted = WeightedMeasure.new(costs, [(one, other, 3)])
+  _ = (weighted.distance(a, b), weighted.distance_within(a, b, 5))
+  _ = (weighted.score(a, b), weighted.score_at_least(a, b, 0.5))
+}
+
+fn main() {
+  make_every_call(Near { pitch: 1 }, Near { pitch: 5 })
+  make_every_call(Octave { pitch: 1 }, Octave { pitch: 5 })
+  make_every_call(Tuned { pitch: 1.0 }, Tuned { pitch: 5.0 })
+  make_every_call(Chord { pitches: [1] }, Chord { pitches: [5] })
+  make_every_call(Set.of([1]), Set.of([5]))
+  make_every_call(1, 5)
+}
+EOF
+stet check -v "$folder/main.stet" > "$folder/log" 2>&1 || { cat "$folder/log"; exit 1; }
+
+status=0
+for file in $(grep -l '<T[:>]' *.stet core/*.stet); do
+  if grep "^$file:[0-9]" "$folder/log"; then status=1; fi
+done
+
+exit $status
