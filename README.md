@@ -47,6 +47,7 @@ Each takes a measure and then the two sequences. Put `text_` before its name to 
 - **Jaro-Winkler** has a score and no distance, so the distance calls take an `EditMeasure`, which is any of the other three. Passing them `:jaro_winkler` at run time panics, so check a measure that comes from a setting with `EditMeasure.of(measure)`, which gives none for it. Jaro-Winkler uses Winkler's constants: 0.1 for each of up to 4 items of prefix, given only where Jaro's score is over 0.7.
 - **A character** is what a person sees as one (an extended grapheme cluster), so a flag or an accented letter takes one edit. Case matters, and so does how an accent is encoded. To ignore those, pass each text through `unicode.name_key` first, which also spells ß as ss and drops whitespace at either end. `characters(text)` gives the list that's compared, which you can keep if you compare one non-ASCII text many times.
 - **Items** may have any `==`, but a metric's laws need an ordinary one. They fail for a float that's NaN, which doesn't equal itself, and for a type that calls nearby values equal, where `a == b` and `b == c` don't give `a == c`.
+- **A program can be released** whatever its items are. The one exception is a program that forbids panics, as with `must not panic`, while comparing its own items could panic. Comparing two trees could, by running out of stack.
 
 ## Costs
 A weighted measure gives each kind of edit a cost, and lets some replacements be cheaper. Make it once, and use it for many comparisons. With these keyboard costs, "cst" is likelier "cat" than "cut":
@@ -162,4 +163,4 @@ These are proved for lists of Ints alone, and not for texts:
 - That Jaro-Winkler gives the same score with its sequences exchanged.
 - That restricted Damerau and Jaro-Winkler break the triangle inequality, by an example of each.
 - Running time, and that a cut-off stops early, on lists and texts of a million items (test/large.stet).
-- That a program can be released whatever its items are, even if it says `must not panic`. test/release.sh tries a few kinds, and slow/item_types.sh, which is run by hand, tries more.
+- That a program can be released whatever its items are, with the one exception under [Calls](#calls). The scripts in test/ try a few kinds, and slow/item_types.sh, which is run by hand, tries more.

@@ -153,9 +153,13 @@ fn first_row(left: Reach, own: Reach, above: Reach) -> Int {
 
 // Follows a diagonal for as long as the items match, and returns the row where that ends.
 fn slide<T: Equal>(a: [T], b: [T], start: Row, diagonal: Diagonal) -> Row {
+  // Any measure will do for `same`. Claims that called `is_match` would bring the items' own `==`
+  // into the proof of the search's bounds.
+  spec grid = Grid { measure: :levenshtein, a, b }
+
   claim start <= result <= max(start, a.size)
-  claim every row in start..result { is_match(a, b, row, row + diagonal) }
-  claim not is_match(a, b, result, result + diagonal)
+  claim every row in start..result { same(grid, row, row + diagonal) }
+  claim not same(grid, result, result + diagonal)
 
   var row = start
   while row < a.size and is_match(a, b, row, row + diagonal) { row += 1 }

@@ -108,6 +108,12 @@ fn count_matches<T: Equal>(a: [T], b: [T], needed: Size) -> Counts? {
     invariant out_of_order <= next == is_taken[..at].count(taken => taken)
     invariant out_of_order == textbook.out_of_order(a, b, textbook.matching(a, b, a.size), at)
 
+    // Stopping after the last match also keeps `next` in range without a proof about the items.
+    if next == matched_in_a.size {
+      proof matchings.only_matches_are_out_of_order(a, b, at, b.size)
+      break
+    }
+
     if is_taken[at] {
       out_of_order += Int(a[matched_in_a[next]] != item)
       next += 1

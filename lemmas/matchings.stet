@@ -1,7 +1,7 @@
 // How many matches Jaro-Winkler can find.
 
 import ../core/jaro_score
-import ../core/jaro_textbook { matches, matching, transpositions, window }
+import ../core/jaro_textbook { matches, matching, out_of_order, transpositions, window }
 
 pub proof fn are_possible<T: Equal>(a: [T], b: [T]) {
   require max(a.size, b.size) <= Size.max_items()
@@ -19,6 +19,19 @@ pub proof fn one_partner_each<T: Equal>(a: [T], b: [T], n: Int) {
   claim found.in_a.size == found.is_taken.count(taken => taken) <= n
 
   if n > 0 { one_partner_each(a, b, n - 1) }
+}
+
+// Once b[..at] holds every match, the rest of b adds nothing to the count.
+pub proof fn only_matches_are_out_of_order<T: Equal>(a: [T], b: [T], at: Int, n: Int) {
+  spec found = matching(a, b, a.size)
+
+  require 0 <= at <= n <= b.size
+  require found.is_taken[..at].count(taken => taken) == found.is_taken.count(taken => taken)
+  decreases n
+
+  claim out_of_order(a, b, found, n) == out_of_order(a, b, found, at)
+
+  if at < n { only_matches_are_out_of_order(a, b, at, n - 1) }
 }
 
 // Each match after a[..at] uses up an item of a, and one of the positions of b that are still free
