@@ -68,6 +68,8 @@ fn main() {
   check_free_capitals()
   check_free_items(long)
   check_many_pairs()
+  check_uneven_texts()
+  check_uneven_lists()
   for (insert, delete, replace) in [(10, 10, 10), (1, 1000, 1000), (1000, 1, 1), (1, 1, 1000)] {
     check_costs(Costs { base: :levenshtein, insert, delete, replace }, long, unlike)
     check_costs(Costs { base: :restricted_damerau(swap: 1), insert, delete, replace }, long, unlike)
@@ -146,6 +148,30 @@ fn check_costs(costs: Costs, long: [Int], unlike: [Int]) {
     "{name}, worst case",
     () => measure.distance(long[..5000], unlike[..5000]) == 5000 * replacing,
   )
+}
+
+// Each cut-off pays for the difference in length, and for little else.
+fn check_uneven_texts() {
+  measure = WeightedTextMeasure.new(Costs { ..typing, base: :levenshtein }, [])
+  (short, long) = ("a".repeat(150_000), "b".repeat(300_000))
+  for (way, a, b) in [("growing", short, long), ("shrinking", long, short)] {
+    check("{way} text, cut off", () => measure.distance_within(a, b, 1_500_020) is none)
+    check("{way} text, score cut off", () => measure.score_at_least(a, b, 0.5) is none)
+  }
+
+  costs = Costs { base: :levenshtein, insert: 1000, delete: 1000, replace: 1 }
+  lopsided = WeightedTextMeasure.new(costs, [])
+  check("growing text, lopsided costs", () => {
+    lopsided.distance_within("a".repeat(million), "b".repeat(1_001_000), 1_000_003) is none
+  })
+}
+
+fn check_uneven_lists() {
+  costs = Costs { base: :restricted_damerau(swap: 2), insert: 3, delete: 4, replace: 5 }
+  measure = WeightedMeasure.new(costs, [(1, 2, 0)])
+  (zeros, ones) = (List.filled(150_000, 0), List.filled(300_000, 1))
+  check("growing list, cut off", () => measure.distance_within(zeros, ones, 450_010) is none)
+  check("shrinking list, cut off", () => measure.distance_within(ones, zeros, 600_010) is none)
 }
 
 fn ideograph(number: Int) -> Text { "{Char.of(u32(0x4e00 + number)) else panic("out of range")}" }

@@ -42,3 +42,15 @@ test "with every cost 1, edits are just counted" {
   expect measure.score("kitten", "sitting") == 4.0 / 7.0
   expect measure.distance("ab", "ba") == swapped
 }
+
+test "a cut-off keeps a pair of different lengths that's only just in range" {
+  measure = WeightedTextMeasure.new(levenshtein(10, 10, 10), [])
+  (short, long) = ("a".repeat(1000), "bb{"a".repeat(998)}{"c".repeat(1000)}")
+  (a, b) = each((short, long), (long, short))
+  expect measure.distance(a, b) == 10_020
+  expect measure.score(a, b) == 0.499
+  expect measure.distance_within(a, b, 10_020) == 10_020
+  expect measure.distance_within(a, b, 10_019) is none
+  expect measure.score_at_least(a, b, 0.499) == 0.499
+  expect measure.score_at_least(a, b, 0.5) is none
+}
