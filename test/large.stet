@@ -3,7 +3,7 @@
 
 import random
 import similarity {
-  Costs, EditMeasure, Measure, NearPair, WeightedMeasure, WeightedTextMeasure, distance,
+  Base, Costs, EditMeasure, Measure, NearPair, WeightedMeasure, WeightedTextMeasure, distance,
   distance_within, score, score_at_least,
 }
 import tasks
@@ -70,6 +70,7 @@ fn main() {
   check_many_pairs()
   check_uneven_texts()
   check_uneven_lists()
+  for _ in 0..40 { check_drawn_cut_off(edit rng) }
   for (insert, delete, replace) in [(10, 10, 10), (1, 1000, 1000), (1000, 1, 1), (1, 1, 1000)] {
     check_costs(Costs { base: :levenshtein, insert, delete, replace }, long, unlike)
     check_costs(Costs { base: :restricted_damerau(swap: 1), insert, delete, replace }, long, unlike)
@@ -173,6 +174,42 @@ fn check_uneven_lists() {
   check("growing list, cut off", () => measure.distance_within(zeros, ones, 450_010) is none)
   check("shrinking list, cut off", () => measure.distance_within(ones, zeros, 600_010) is none)
 }
+
+// Draws any costs, and two long sequences that share only their first few items. The cut-off leaves
+// a few edits to spare, so whatever the lengths are, the pair is soon certain to be out of range.
+fn check_drawn_cut_off(edit rng: random.Rng) {
+  (insert, delete, replace) = (draw_cost(edit rng), draw_cost(edit rng), draw_cost(edit rng))
+  base: Base = if rng.below(2) == 0 {
+    :levenshtein
+  } else {
+    :restricted_damerau(draw_cost(edit rng))
+  }
+
+  costs = Costs { base, insert, delete, replace }
+  short = rng.between(200_000, 400_000)
+  long = short + rng.below([2, 1000, 100_000, 600_000][rng.below(4)])
+  shared = "ab".repeat(rng.below(5))
+  replacing = min(replace, insert + delete)
+  spare = rng.below(5 * replacing)
+
+  for_text = WeightedTextMeasure.new(costs, [("a", "c", 0)])
+  for_lists = WeightedMeasure<u8>.new(costs, [('a', 'c', 0)])
+  for (a_size, b_size, resizing) in [(short, long, insert), (long, short, delete)] {
+    (a, b) = ("{shared}{"a".repeat(a_size)}", "{shared}{"b".repeat(b_size)}")
+    max_distance = (long - short) * resizing + spare
+    worst = (long - short) * resizing + (shared.size + short) * replacing
+    min_score = 1.0 - F64(max_distance) / F64(worst)
+    check("{base} at {insert}, {delete}, {replace}, from {a_size} to {b_size}", () => {
+      for_text.distance_within(a, b, max_distance) is none
+        and for_text.score_at_least(a, b, min_score) is none
+        and for_lists.distance_within(a.bytes, b.bytes, max_distance) is none
+        and for_lists.score_at_least(a.bytes, b.bytes, min_score) is none
+    })
+  }
+}
+
+// A cost of 1 is as likely as one of 1,000, so the costs are often lopsided.
+fn draw_cost(edit rng: random.Rng) -> Int { [1, 2, 7, 10, 90, 1000][rng.below(6)] }
 
 fn ideograph(number: Int) -> Text { "{Char.of(u32(0x4e00 + number)) else panic("out of range")}" }
 
