@@ -121,8 +121,12 @@ A weighted distance takes about the length times the number of edits, whatever t
 | Two words, with no cut-off | 2 µs |
 | A million characters each, a few edits and any number of free replacements apart | 0.1 s |
 | A million unrelated characters each, with a cut-off of a few edits | 40 ms |
+| 150,000 a's and 300,000 b's, with a least score of 0.5 | 10 ms |
+| The same, with unrelated letters from a to z | 3.5 s |
 | A million characters each, 1,000 edits apart | 22 s |
 | 20,000 unrelated characters each, with no cut-off | 12 s |
+
+A weighted cut-off reads from the start, and gives up once the edits so far, plus the insertions or deletions that the lengths still call for, cost too much. So a pair that only goes out of range near its end takes about as long as one that's in range.
 
 For lists, a call first searches the paired items for each of its own, whatever the cut-off. That adds 1.5 s for a million `Text` items each and 300 paired ones. Making a measure from 5,000 pairs among 300 items takes about 10 ms, and at worst that grows with the cube of the paired items. The measure's memory grows with their square, from 180 KB for 300 to 200 MB for 10,000.
 

@@ -5,6 +5,11 @@
 // Every route crosses the diagonals between the table's two corners. Straying one diagonal further
 // takes an insertion and a deletion more, so a limit on the cost keeps a route to a band. No edit
 // need cost more than those two, so a pair that's a few edits apart has a narrow band at any costs.
+//
+// The band narrows as the rows go by. A cell is dead if its value, plus the insertions or deletions
+// that it would still take to reach the far corner, is over the limit, and a diagonal at the band's
+// edge is dropped once its cells are dead. Without that, a limit that pays for a large difference
+// in size would keep low but useless values in every row, and the search would never give up.
 
 part band_rows
 
@@ -17,8 +22,11 @@ import ./weighted_recurrence { Grid, cell, resizing }
 // file rest on sizes alone, so that a user's release can show them for any items.
 type Diagonal = Int where -(1 << 61) <= it <= 1 << 61
 
-// The diagonals that a route can visit if it costs at most `limit`.
-type Band { limit: Total, low: Diagonal, high: Diagonal } where limit < 1 << 60 and low <= 0 <= high
+// The diagonals that a route can still visit if it costs at most `limit`.
+type Band { limit: Total, low: Diagonal, high: Diagonal } where limit < 1 << 60
+
+// Looking for diagonals to drop after every row would slow down the pairs whose band is narrow.
+const narrowing_interval = 8
 
 // Returns the distance if it's at most `max_distance`.
 pub fn search<T: Equal>(given: Comparison<T>, max_distance: Int) -> Total? {
@@ -56,12 +64,14 @@ fn search_band<T: Equal>(given: Comparison<T>, limit: Total) -> Total? {
 
   goal = given.b.size - given.a.size
   spare = (limit - given.costs.resizing(goal)) / (given.costs.insert + given.costs.delete)
-  band = Band { limit, low: min(0, goal) - spare, high: max(0, goal) + spare }
-  prove is_wide_enough(grid, band)
+  var band = Band { limit, low: min(0, goal) - spare, high: max(0, goal) + spare }
+  proof starts_wide_enough(grid, band, spare)
 
   var current = List.filled(given.b.size + 1, Total(0))
   var above = copy current, two_above = copy current, last_in_range = 0
   for row in 0..given.a.size + 1 {
+    invariant band.limit == limit and band.low <= goal <= band.high
+    invariant is_wide_enough(grid, band, row - 2)
     invariant is_row(grid, band, row - 1, current, current.size)
     invariant is_row(grid, band, row - 2, above, above.size)
 
@@ -74,6 +84,8 @@ fn search_band<T: Equal>(given: Comparison<T>, limit: Total) -> Total? {
       proof stays_dead(grid, limit, row, given.a.size, given.b.size)
       return none
     }
+
+    if (row + 1) % narrowing_interval == 0 { band = narrowed(given, band, row, above, current) }
   }
 
   if current[given.b.size] <= limit { current[given.b.size] } else { none }
@@ -89,7 +101,7 @@ fn fill_row<T: Equal>(
   edit current: [Total],
 ) -> Total {
   spec grid = given.grid()
-  spec is_next_row = is_wide_enough(grid, band)
+  spec is_next_row = is_wide_enough(grid, band, row - 2)
     and is_row(grid, band, row - 2, two_above, two_above.size)
     and is_row(grid, band, row - 1, above, above.size)
 
@@ -104,6 +116,7 @@ fn fill_row<T: Equal>(
   var least = too_far
   for column in first..last + 1 {
     invariant if is_next_row { is_row(grid, band, row, current, min(column, current.size)) }
+    invariant every done in first..min(column, current.size) { least <= current[done] }
 
     var best = if row == 0 and column == 0 { 0 } else { too_far }
     if column > first { best = min(best, current[column - 1] + given.costs.insert) }
@@ -132,9 +145,85 @@ fn fill_row<T: Equal>(
 
   proof if is_next_row and least > band.limit {
     prove every column in 0..current.size { not is_live(grid, band.limit, row, column) } by {
-      live_cells_are_in_band(grid, band, row, column)
+      live_cells_are_in_band(grid, band, row - 2, row, column)
     }
   }
 
   least
+}
+
+// Returns the band without the spent diagonals at its edges. It always keeps the far corner's.
+fn narrowed<T: Equal>(
+  given: Comparison<T>,
+  band: Band,
+  row: Size,
+  above: [Total],
+  current: [Total],
+) -> Band {
+  spec grid = given.grid()
+  spec is_filled = is_wide_enough(grid, band, row - 2)
+    and band.low <= given.b.size - given.a.size <= band.high
+    and is_row(grid, band, row - 1, above, above.size)
+    and is_row(grid, band, row, current, current.size)
+
+  require row <= given.a.size, above.size == current.size == given.b.size + 1
+
+  claim result.limit == band.limit and band.low <= result.low and result.high <= band.high
+  claim if is_filled { result.low <= given.b.size - given.a.size <= result.high }
+  claim if is_filled { is_wide_enough(grid, result, row - 1) }
+
+  goal = given.b.size - given.a.size
+  var low = band.low, high = band.high
+  while low < goal and is_spent(given, band, row, low, above, current) {
+    invariant if is_filled {
+      every diagonal in band.low..low { is_dead_diagonal(grid, band.limit, row - 1, diagonal) }
+    }
+
+    low += 1
+  }
+
+  while high > goal and is_spent(given, band, row, high, above, current) {
+    invariant if is_filled {
+      every diagonal in high + 1..band.high + 1 {
+        is_dead_diagonal(grid, band.limit, row - 1, diagonal)
+      }
+    }
+
+    high -= 1
+  }
+
+  Band { ..band, low, high }
+}
+
+// Whether a diagonal's last two cells are dead, so that all the rest are. One isn't enough, since a
+// cheap swap can step over it.
+fn is_spent<T: Equal>(
+  given: Comparison<T>,
+  band: Band,
+  row: Size,
+  diagonal: Diagonal,
+  above: [Total],
+  current: [Total],
+) -> Bool {
+  spec grid = given.grid()
+  spec is_filled = band.low <= diagonal <= band.high
+    and is_row(grid, band, row - 1, above, above.size)
+    and is_row(grid, band, row, current, current.size)
+
+  require row <= given.a.size, above.size == current.size == given.b.size + 1
+
+  claim if is_filled and result { is_dead_diagonal(grid, band.limit, row - 1, diagonal) }
+
+  column = row + diagonal
+  if row == 0 or column <= 0 { return false }
+  if column > given.b.size + 1 { return true }
+
+  most = band.limit - given.costs.resizing(given.b.size - given.a.size - diagonal)
+  if above[column - 1] <= most { return false }
+  if column <= given.b.size and current[column] <= most { return false }
+  proof if is_filled {
+    two_dead_cells_are_enough(grid, band.limit, row - 1, diagonal)
+  }
+
+  true
 }

@@ -37,25 +37,52 @@ spec fn is_dead_row<T: Equal>(grid: Grid<T>, limit: Int, i: Int) -> Bool {
   every j in 0..grid.b.size + 1 { not is_live(grid, limit, i, j) }
 }
 
-// Whether straying one diagonal past the band would cost too much.
-spec fn is_wide_enough<T: Equal>(grid: Grid<T>, band: Band) -> Bool {
+// Whether a diagonal has no live cell in the table from row `from` on.
+spec fn is_dead_diagonal<T: Equal>(grid: Grid<T>, limit: Int, from: Int, diagonal: Int) -> Bool {
   opaque
 
-  goal = grid.b.size - grid.a.size
-  spare = min(min(0, goal) - band.low, band.high - max(0, goal))
-  spare >= 0
-    and resizing(grid.costs, goal) + (spare + 1) * (grid.costs.insert + grid.costs.delete)
-      > band.limit
+  every i in max(from, 0)..grid.a.size + 1 {
+    if 0 <= i + diagonal <= grid.b.size { not is_live(grid, limit, i, i + diagonal) }
+  }
 }
 
-proof fn live_cells_are_in_band<T: Equal>(grid: Grid<T>, band: Band, i: Int, j: Int) {
-  require is_wide_enough(grid, band), i >= 0, j >= 0
+// Whether the band has all the live cells from row `from` on.
+spec fn is_wide_enough<T: Equal>(grid: Grid<T>, band: Band, from: Int) -> Bool {
+  opaque
+
+  every diagonal in -grid.a.size..grid.b.size + 1 {
+    band.low <= diagonal <= band.high or is_dead_diagonal(grid, band.limit, from, diagonal)
+  }
+}
+
+proof fn live_cells_are_in_band<T: Equal>(grid: Grid<T>, band: Band, from: Int, i: Int, j: Int) {
+  require is_wide_enough(grid, band, from), max(from, 0) <= i <= grid.a.size, 0 <= j <= grid.b.size
   claim if is_live(grid, band.limit, i, j) { is_in_band(band, i, j) }
 
-  goal = grid.b.size - grid.a.size
-  weighted_cells.size_gap(grid, i, j)
-  if not is_in_band(band, i, j) {
-    detour(grid.costs, goal, j - i, min(min(0, goal) - band.low, band.high - max(0, goal)) + 1)
+  prove is_in_band(band, i, j) or is_dead_diagonal(grid, band.limit, from, j - i)
+}
+
+// Straying one diagonal further than `spare` would cost too much.
+proof fn starts_wide_enough<T: Equal>(grid: Grid<T>, band: Band, spare: Int) {
+  spec goal = grid.b.size - grid.a.size
+
+  require spare >= 0, band.low == min(0, goal) - spare, band.high == max(0, goal) + spare
+  require resizing(grid.costs, goal) + (spare + 1) * (grid.costs.insert + grid.costs.delete)
+    > band.limit
+
+  claim is_wide_enough(grid, band, -2)
+
+  prove every diagonal in -grid.a.size..grid.b.size + 1 {
+    band.low <= diagonal <= band.high or is_dead_diagonal(grid, band.limit, -2, diagonal)
+  } by {
+    if not (band.low <= diagonal <= band.high) {
+      detour(grid.costs, goal, diagonal, spare + 1)
+      prove every i in 0..grid.a.size + 1 {
+        if 0 <= i + diagonal { not is_live(grid, band.limit, i, i + diagonal) }
+      } by {
+        if 0 <= i + diagonal { weighted_cells.size_gap(grid, i, i + diagonal) }
+      }
+    }
   }
 }
 
@@ -90,6 +117,23 @@ proof fn stays_dead<T: Equal>(grid: Grid<T>, limit: Int, row: Int, i: Int, j: In
   }
 }
 
+proof fn two_dead_cells_are_enough<T: Equal>(grid: Grid<T>, limit: Int, i: Int, diagonal: Int) {
+  spec j = i + diagonal
+
+  require i >= 0, j >= 0, not is_live(grid, limit, i, j)
+  require j >= grid.b.size or not is_live(grid, limit, i + 1, j + 1)
+
+  claim is_dead_diagonal(grid, limit, i, diagonal)
+
+  if j < grid.b.size {
+    prove every later in i..grid.a.size + 1 {
+      not is_live(grid, limit, later, later + diagonal)
+    } by {
+      weighted_cells.stays_above_the_last_two(grid, i, j, later - i)
+    }
+  }
+}
+
 // What a step from (k, l) offers cell (i, j), where `values` is row k.
 spec fn offer<T: Equal>(
   grid: Grid<T>,
@@ -119,10 +163,10 @@ proof fn offer_is_fair<T: Equal>(
 ) {
   spec offered = offer(grid, band, values, k, l, i, j)
 
-  require is_wide_enough(grid, band),
+  require is_wide_enough(grid, band, i - 2),
     is_row(grid, band, k, values, l + 1),
-    i >= 0,
-    j >= 0,
+    0 <= i <= grid.a.size,
+    0 <= j <= grid.b.size,
     i + j > 0
 
   claim offered >= min(cell(grid, i, j), band.limit + 1)
@@ -132,6 +176,6 @@ proof fn offer_is_fair<T: Equal>(
 
   if is_step(grid, k, l, i, j) {
     origin_is_live(grid, band.limit, i, j)
-    live_cells_are_in_band(grid, band, k, l)
+    live_cells_are_in_band(grid, band, i - 2, k, l)
   }
 }

@@ -58,6 +58,33 @@ pub proof fn size_gap<T: Equal>(grid: Grid<T>, i: Int, j: Int) {
   }
 }
 
+// A cheap swap can make a diagonal's values fall, but never below both of two in a row.
+pub proof fn stays_above_the_last_two<T: Equal>(grid: Grid<T>, i: Int, j: Int, steps: Int) {
+  require i >= 0, j >= 0, steps >= 0
+  decreases steps
+  claim cell(grid, i + steps, j + steps) >= min(cell(grid, i, j), cell(grid, i + 1, j + 1))
+
+  if steps >= 2 {
+    stays_above_the_last_two(grid, i, j, steps - 1)
+    stays_above_the_last_two(grid, i, j, steps - 2)
+    falls_only_by_a_swap(grid, i + steps, j + steps)
+  }
+}
+
+proof fn falls_only_by_a_swap<T: Equal>(grid: Grid<T>, i: Int, j: Int) {
+  require i >= 1, j >= 1
+  decreases i + j
+  claim cell(grid, i, j) >= cell(grid, i - 1, j - 1)
+    or (i >= 2 and j >= 2 and cell(grid, i, j) >= cell(grid, i - 2, j - 2))
+
+  // An insertion or a deletion that leads here also leads to the cells before this one.
+  (k, l) = origin(grid, i, j)
+  if (k == i or l == j) and k >= 1 and l >= 1 { falls_only_by_a_swap(grid, k, l) }
+  step(grid, k - 1, l - 1, i - 1, j - 1)
+  step(grid, k - 2, l - 2, i - 2, j - 2)
+  step(grid, i - 1, j - 1, k, l)
+}
+
 pub proof fn at_most_worst<T: Equal>(grid: Grid<T>, i: Int, j: Int) {
   require i >= 0, j >= 0
   decreases i + j

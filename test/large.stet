@@ -70,6 +70,7 @@ fn main() {
   check_many_pairs()
   check_uneven_texts()
   check_uneven_lists()
+  check_uneven_letters(long)
   for _ in 0..40 { check_drawn_cut_off(edit rng) }
   for (insert, delete, replace) in [(10, 10, 10), (1, 1000, 1000), (1000, 1, 1), (1, 1, 1000)] {
     check_costs(Costs { base: :levenshtein, insert, delete, replace }, long, unlike)
@@ -160,6 +161,11 @@ fn check_uneven_texts() {
     check("{way} text, score cut off", () => measure.score_at_least(a, b, 0.5) is none)
   }
 
+  // These match from the fourth letter on, but by then it's too late.
+  late = "ccc{long[..150_000]}"
+  check("growing text, bad start", () => measure.distance_within(late, long, 1_499_990) is none)
+  check("shrinking text, bad start", () => measure.distance_within(long, late, 1_499_990) is none)
+
   costs = Costs { base: :levenshtein, insert: 1000, delete: 1000, replace: 1 }
   lopsided = WeightedTextMeasure.new(costs, [])
   check("growing text, lopsided costs", () => {
@@ -173,6 +179,14 @@ fn check_uneven_lists() {
   (zeros, ones) = (List.filled(150_000, 0), List.filled(300_000, 1))
   check("growing list, cut off", () => measure.distance_within(zeros, ones, 450_010) is none)
   check("shrinking list, cut off", () => measure.distance_within(ones, zeros, 600_010) is none)
+}
+
+// Unrelated letters often match, so it takes thousands of them to be certain.
+fn check_uneven_letters(letters: [Int]) {
+  measure = WeightedMeasure<Int>.new(Costs { ..typing, base: :levenshtein }, [])
+  (short, long) = (letters[..150_000], letters[150_000..450_000])
+  check("growing letters, score cut off", () => measure.score_at_least(short, long, 0.5) is none)
+  check("shrinking letters, score cut off", () => measure.score_at_least(long, short, 0.5) is none)
 }
 
 // Draws any costs, and two long sequences that share only their first few items. The cut-off leaves
