@@ -10,16 +10,17 @@ import tasks
 
 const million = 1_000_000
 const time_limit = 20s
+const memory_limit = 500_000_000
 
 data Failure { name: Text }
 
 const edit_measures: List<EditMeasure> = [:levenshtein, :restricted_damerau, :damerau]
 
-// A check that runs over the limit is stopped there, rather than left to finish.
+// A check that runs over a limit is stopped there, rather than left to finish.
 fn check(name: Str, is_right: concurrent fn() -> Bool) {
   start = Clock.monotonic()
   passed = tasks.isolated(
-    limits: tasks.Limits { cpu: :total(time_limit) },
+    limits: tasks.Limits { cpu: :total(time_limit), memory: memory_limit },
     () => is_right(),
   ) catch tasks.StopReport(_) {
     false
@@ -68,6 +69,7 @@ fn main() {
   check_free_capitals()
   check_free_items(long)
   check_many_pairs()
+  check_too_many_items()
   check_uneven_texts()
   check_uneven_lists()
   check_uneven_letters(long)
@@ -252,4 +254,23 @@ fn check_many_pairs() {
     measure = WeightedTextMeasure.new(costs, twos) catch _ { return false }
     measure.distance(ideograph(9999), ideograph(9998)) == 3
   })
+}
+
+fn check_too_many_items() {
+  numbers = List.filled_by(100_000, at => (2 * at, 2 * at + 1, 3))
+  check("100,000 separate pairs, lists", () => {
+    _ = WeightedMeasure.new(typing, numbers) catch e { return "{e}".contains("index 5000 ") }
+    false
+  })
+
+  texts = List.filled_by(100_000, at => (wide(2 * at), wide(2 * at + 1), 3))
+  check("100,000 separate pairs, text", () => {
+    _ = WeightedTextMeasure.new(typing, texts) catch e { return "{e}".contains("index 5000 ") }
+    false
+  })
+}
+
+// There are more of these characters than of ideographs.
+fn wide(number: Int) -> Text {
+  "{Char.of(u32(0x20000 + number)) else panic("out of range")}"
 }
