@@ -1,6 +1,6 @@
 // Finds the cheapest chain of near pairs between every two items. Here an item is just its number.
 
-import ./linking { Link, agree, any_is_free, cheapest, direct, unlinked }
+import ./linking { Link, agree, any_is_free, cheapest, direct, max_paired, unlinked }
 import ./refusals { Refusal }
 
 pub type Chains {
@@ -9,6 +9,7 @@ pub type Chains {
   pub readonly links: ProofOnly<List<Link>>,
 }
   claim is_square(@rows) and holds_cheapest(@rows, @links, @rows.size) and agree(@links)
+  claim @rows.size <= max_paired
   claim @has_free_link == any_is_free(@links)
 
 // Fails if two links disagree. The table's size comes from the links and not from the caller, since

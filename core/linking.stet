@@ -2,7 +2,10 @@
 
 import ./costs { PairCost, max_cost }
 
-pub type Number = Int where 0 <= it < 1 << 48  // A position in a list.
+// The table of chains has a cell for every two paired items, so this many take 200 MB.
+pub const max_paired = 10_000
+
+pub type Number = Int where 0 <= it < max_paired  // A position among the paired items.
 
 pub data Link { first: Number, second: Number, cost: PairCost } where first != second
 

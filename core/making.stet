@@ -2,7 +2,7 @@
 
 import ./chains
 import ./costs { Costs }
-import ./near_pairs { NearPair, are_links }
+import ./near_pairs { NearPair, are_links, kept_sides }
 import ./weighted_recurrence { Weights }
 
 pub spec fn is_acceptable<T: Equal>(given: Costs, pairs: [NearPair<T>]) -> Bool {
@@ -12,6 +12,7 @@ pub spec fn is_acceptable<T: Equal>(given: Costs, pairs: [NearPair<T>]) -> Bool 
     and (if given.base is :restricted_damerau(cost) { 1 <= cost <= 1000 } else { true })
     and (every pair in pairs { pair.0 != pair.1 and 0 <= pair.2 <= given.replace })
     and has_one_cost_each(pairs)
+    and kept_sides(pairs, pairs.size).size <= 10_000
 }
 
 pub spec fn has_one_cost_each<T: Equal>(pairs: [NearPair<T>]) -> Bool {

@@ -13,6 +13,20 @@ pub const unpaired = -1
 
 pub spec fn number<T: Equal>(paired: [T], item: T) -> Int { paired.find(item) else unpaired }
 
+// The different items in the first `count` pairs. A side is kept unless it equals one that already
+// is.
+pub spec fn kept_sides<T: Equal>(pairs: [NearPair<T>], count: Int) -> [T] {
+  require count <= pairs.size
+
+  if count <= 0 { return [] }
+  (one, other, _) = pairs[count - 1]
+  with_side(with_side(kept_sides(pairs, count - 1), one), other)
+}
+
+spec fn with_side<T: Equal>(kept: [T], side: T) -> [T] {
+  if kept.has(side) { kept } else { kept + [side] }
+}
+
 pub spec fn are_links<T: Equal>(paired: [T], pairs: [NearPair<T>], links: [Link]) -> Bool {
   links.size == pairs.size and every at in 0..links.size {
     links[at].first == number(paired, pairs[at].0)
