@@ -11,7 +11,7 @@
 4. A score lies between 0 and 1, and is 1 only for equal sequences, even where free pairs put others at distance 0.
 5. No pair takes longer than the product of its lengths calls for, a cut-off gives up early on a pair with too many edits or too few matches, whatever the lengths and costs, and no sequence or cut-off crashes a call.
 6. A program can be released with any items that `==` can compare, unless it forbids panics while comparing its own items could panic.
-7. No costs or pairs crash the making of a weighted measure. It's refused, with the cost or pair at fault, for a cost out of range, an item paired with itself, a pair with two costs, or a side of a text pair that isn't one character.
+7. No costs or pairs crash the making of a weighted measure. It's refused, with the cost or pair at fault, for a cost out of range, an item paired with itself, a pair with two costs, a side of a text pair that isn't one character, or more than 10,000 different paired items.
 8. Neither the order of the near pairs nor repeating one changes an answer, for items with an ordinary `==`.
 
 ## Other rules

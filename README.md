@@ -72,7 +72,8 @@ test "a slip onto the next key is cheap" {
 
 - **The base** is `:levenshtein` or `:restricted_damerau(swap: cost)`. Each edit's cost is from 1 to 1,000.
 - **A near pair** is two items and what replacing either by the other costs, from 0 up to `replace`. The pairs' order doesn't matter, and one may be repeated at the same cost. That takes an ordinary `==`: an item that equals several paired items counts as the first.
-- **`new` fails** with a `Refusal`, which prints as a sentence. `:cost_out_of_range` names the edit. `:pair_cost_out_of_range`, `:paired_with_itself`, `:conflicting_costs` and, for text, `:not_one_character` give the pair's index in your list, from 0.
+- **A measure holds at most 10,000 different paired items,** with any number of pairs among them. Linking thousands of items together, so that chains lead from each to all the others, can take minutes.
+- **`new` fails** with a `Refusal`, which prints as a sentence. `:cost_out_of_range` names the edit. `:pair_cost_out_of_range`, `:paired_with_itself`, `:conflicting_costs`, `:too_many_items` and, for text, `:not_one_character` give the pair's index in your list, from 0. For `:too_many_items`, that's the first pair that goes over the limit.
 - **The distance** is the least total cost of the base's edits that turn the first sequence into the second, and its cut-off is a cost too. A replacement costs the cheapest chain of near pairs between its items, or `replace` if that's less. Swapped items are edited no further, even for free.
 - **The score** is (worst − distance) / worst, where worst is the distance between sequences of the same lengths with no item in common and no near pairs. Two empty sequences score 1. Only equal sequences do, so unequal ones at distance 0 get the largest float below 1.
 - **`is_metric()`** is true exactly when the base is Levenshtein, `insert` equals `delete` and no pair is free.
@@ -128,7 +129,7 @@ A weighted distance takes about the length times the number of edits, whatever t
 
 A weighted cut-off reads from the start, and gives up once the edits so far, plus the insertions or deletions that the lengths still call for, cost too much. So a pair that only goes out of range near its end takes about as long as one that's in range.
 
-For lists, a call first searches the paired items for each of its own, whatever the cut-off. That adds 1.5 s for a million `Text` items each and 300 paired ones. Making a measure from 5,000 pairs among 300 items takes about 10 ms, and at worst that grows with the cube of the paired items. The measure's memory grows with their square, from 180 KB for 300 to 200 MB for 10,000.
+For lists, a call first searches the paired items for each of its own, whatever the cut-off. That adds 1.5 s for a million `Text` items each and 300 paired ones. Making a measure from 5,000 pairs among 300 items takes about 10 ms, and at worst that grows with the cube of the paired items. The measure's memory grows with their square, from 180 KB for 300 to 200 MB at the limit of 10,000. Making it also searches those items for each side of each pair.
 
 ## What's proved
 The proofs cover **lists of Ints, and texts**, where a text is the list that `characters` gives. Lists of any other item, even words or the syllables above, are only tested. The proofs take the claims of Stet's own libraries as given.
@@ -144,6 +145,7 @@ For the eight calls without costs (proved.stet):
 
 For the weighted measures (weighted_laws.stet):
 - `new` fails exactly for the faults listed under [Costs](#costs). Otherwise the measure has the costs and pairs that it was given, and `is_metric()` follows the rule there.
+- A measure's table of chains is never for more than 10,000 items, and a refusal for too many names the first pair that goes over.
 - Each distance is the textbook's weighted one (core/weighted_recurrence.stet), and its score follows the rule under Costs.
 - With every cost 1, the pairs' included, each distance and score is exactly the base measure's.
 - A cut-off never changes a distance or a score that's in range, and every other pair gives none.
@@ -162,7 +164,7 @@ These are proved for lists of Ints alone, and not for texts:
 - That `characters` splits other text where a person would, and loses none of it. So two texts at distance 0, or with a score of 1, are proved to have equal characters, and only tested to be `==`.
 - That other items, such as words, floats and types with their own `==`, get the textbook's answers. The exception is near pairs of items whose `==` has a tolerance: a pair of unequal items can be refused, and a distance can be more than the cheapest (see REVIEWS.md).
 - That the textbook definitions are written down rightly. The calls are compared with published values, and with plain versions on all short words, on generated ones, and on a few pairs of thousands of items.
-- That a refusal names the right cost or pair, and that reordering or repeating near pairs changes no answer.
+- That any other refusal names the right cost or pair, and that reordering or repeating near pairs changes no answer.
 - That Jaro-Winkler's score is the very nearest float to its fraction. It's compared with big integers on pairs of over 100,000 items, and on counts up to the largest size that a list can have.
 - That Jaro-Winkler gives the same score with its sequences exchanged.
 - That restricted Damerau and Jaro-Winkler break the triangle inequality, by an example of each.

@@ -20,7 +20,8 @@ pub type EditKind = refusals.EditKind
 // A measure for lists, whose edits have costs. Make it once, and use it for many comparisons.
 pub type WeightedMeasure<T: Equal> { costs: CheckedCosts, paired: List<T>, chains: Chains }
 
-// Fails if a cost is out of range, an item is paired with itself, or a pair is given two costs.
+// Fails if a cost is out of range, an item is paired with itself, a pair is given two costs, or the
+// pairs have more than 10,000 different items.
 pub fn WeightedMeasure.new<T: Equal + Copy>(
   edit_costs: Costs,
   pairs: [NearPair<T>],
@@ -28,6 +29,7 @@ pub fn WeightedMeasure.new<T: Equal + Copy>(
   claim succeeds == is_acceptable(edit_costs, pairs)
   claim if succeeds { is_made_from(result.weights(), edit_costs, pairs) }
   claim if succeeds { result.is_metric() == makes_a_metric(edit_costs, pairs) }
+  claim if fails :too_many_items(at) { near_pairs.goes_over_the_limit(pairs, at) }
   claim if succeeds { near_pairs.has_no_repeats(result.paired) }
   claim never panics
   claim terminates

@@ -16,6 +16,7 @@ pub fn WeightedTextMeasure.new(edit_costs: Costs, pairs: [NearPair<Text>]) -> We
 
   claim if succeeds { result.is_metric() == makes_a_metric(edit_costs, pairs) }
   claim if succeeds { is_made_from(result.weights(), edit_costs, borrowed(pairs)) }
+  claim if fails :too_many_items(at) { near_pairs.goes_over_the_limit(pairs, at) }
 
   claim never panics
   claim terminates

@@ -17,6 +17,7 @@ pub type Chains {
 pub fn Chains.new(links: [Link]) -> Chains fails Refusal {
   claim succeeds == agree(links)
   claim if succeeds { just_fits(links, result.rows.size) and result.links == links }
+  claim never fails :too_many_items(_)
 
   size = size_for(links)
   var rows = direct_costs(size, links)

@@ -9,6 +9,7 @@ pub type Refusal =
   | paired_with_itself(pair: Size)
   | conflicting_costs(pair: Size)
   | not_one_character(pair: Size)
+  | too_many_items(pair: Size)
 
 pub Refusal is Shown {
   fn text(self) -> Text {
@@ -19,6 +20,8 @@ pub Refusal is Shown {
       :paired_with_itself(at) => "the pair at index {at} has the same item on both sides"
       :conflicting_costs(at) => "the pair at index {at} repeats an earlier pair at another cost"
       :not_one_character(at) => "a side of the pair at index {at} isn't exactly one character"
+      :too_many_items(at) =>
+        "the pair at index {at} goes over the limit of 10,000 different paired items"
     }
   }
 }

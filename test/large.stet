@@ -259,13 +259,13 @@ fn check_many_pairs() {
 fn check_too_many_items() {
   numbers = List.filled_by(100_000, at => (2 * at, 2 * at + 1, 3))
   check("100,000 separate pairs, lists", () => {
-    _ = WeightedMeasure.new(typing, numbers) catch e { return "{e}".contains("index 5000 ") }
+    _ = WeightedMeasure.new(typing, numbers) catch e { return e is :too_many_items(5000) }
     false
   })
 
   texts = List.filled_by(100_000, at => (wide(2 * at), wide(2 * at + 1), 3))
   check("100,000 separate pairs, text", () => {
-    _ = WeightedTextMeasure.new(typing, texts) catch e { return "{e}".contains("index 5000 ") }
+    _ = WeightedTextMeasure.new(typing, texts) catch e { return e is :too_many_items(5000) }
     false
   })
 }

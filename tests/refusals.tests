@@ -91,6 +91,36 @@ test "a refusal's message says which pair is at fault" {
     :paired_with_itself(7),
     :conflicting_costs(7),
     :not_one_character(7),
+    :too_many_items(7),
   )
   expect "{refusal}".contains("the pair at index 7")
+}
+
+// Returns the pairs 0 and 1, 2 and 3, and so on.
+fn separate_pairs(count: Size) -> List<NearPair<Int>> {
+  List.filled_by(count, at => (2 * at, 2 * at + 1, 3))
+}
+
+test "a measure may hold 10,000 paired items, with more pairs among them" {
+  set_time_limit(120s)
+  measure = WeightedMeasure.new(levenshtein(10, 10, 10), separate_pairs(5000) + [(1, 2, 3)])
+  expect measure.distance([0], [3]) == 9
+}
+
+test "the first pair that brings in one more is refused, by either side" {
+  set_time_limit(120s)
+  (one, other) = each((1, 10_000), (10_000, 1), (10_000, 10_001))
+  pairs = separate_pairs(5000) + [(one, other, 3), (10_002, 10_003, 3)]
+  expect WeightedMeasure.new(levenshtein(10, 10, 10), pairs) fails :too_many_items(5000)
+}
+
+expect "{Refusal.too_many_items(5000)}"
+  == "the pair at index 5000 goes over the limit of 10,000 different paired items"
+
+test "text has the same limit" {
+  set_time_limit(120s)
+  ideographs =
+    List.filled_by(10_002, at => "{Char.of(u32(0x4e00 + at)) else panic("not a character")}")
+  pairs = List.filled_by(5001, at => (ideographs[2 * at], ideographs[2 * at + 1], 3))
+  expect for_text(pairs) fails :too_many_items(5000)
 }
