@@ -15,6 +15,8 @@ Note is Equal {
 
 fn notes(pitches: [Letter]) -> List<Note> { pitches.map(pitch => Note { pitch }) }
 
+fn pitched(pitches: [Int]) -> List<Note> { pitches.map(pitch => Note { pitch }) }
+
 fn floats(letters: [Letter]) -> List<F64> {
   letters.map(letter => [0.0, -0.0, 1.0, 0.0 / 0.0][letter])
 }
@@ -83,3 +85,13 @@ test "the items' own == decides which sequences at distance 0 score 1" {
   expect measure.score(notes([0]), notes([1])) == 1.0
   expect measure.score(notes([0]), notes([3])) == (1.0).nextafter(0.0)
 }
+
+test "Jaro-Winkler scores unequal notes just under 1, where the textbook gives 1" {
+  (one, other) = (pitched([62, 61, 70, 80]), pitched([60, 62, 70, 80]))
+  (a, b) = each((one, other), (other, one))
+  expect score(:jaro_winkler, a, b) == 0.9999999999999999
+  expect score_at_least(:jaro_winkler, a, b, 0.9999999999999999) == 0.9999999999999999
+  expect score_at_least(:jaro_winkler, a, b, 1.0) is none
+}
+
+expect score(:jaro_winkler, pitched([62, 61, 70, 80]), pitched([61, 62, 71, 79])) == 1.0
