@@ -95,3 +95,29 @@ test "Jaro-Winkler scores unequal notes just under 1, where the textbook gives 1
 }
 
 expect score(:jaro_winkler, pitched([62, 61, 70, 80]), pitched([61, 62, 71, 79])) == 1.0
+
+// Each bit of `relation` says whether one letter equals another, so this `==` can be any at all.
+type Related { letter: Letter, relation: u16 }
+
+Related is Equal {
+  fn equals(self, other: Related) -> Bool { ((@relation >> (4 * @letter + other.letter)) & 1) == 1 }
+}
+
+test "whatever == does, just the equal sequences score 1" (relation: u16) {
+  words = samples.all_words("\u{0}\u{1}\u{2}", 4)
+    .map(word => word.map(letter => Related { letter, relation }))
+
+  weighted = WeightedMeasure<Related>.new(samples.with_swaps(3, 4, 6, 2), [])
+  for a in words {
+    for b in words {
+      if a.size != b.size { continue }
+      for measure in Measure.all {
+        expect (score(measure, a, b) == 1.0) == (a == b)
+        expect (score_at_least(measure, a, b, 1.0) is not none) == (a == b)
+      }
+
+      expect (weighted.score(a, b) == 1.0) == (a == b)
+      expect (weighted.score_at_least(a, b, 1.0) is not none) == (a == b)
+    }
+  }
+}
