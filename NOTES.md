@@ -5,10 +5,10 @@
 - Should a measure with a free pair keep the label "metric"? It puts unequal sequences at distance 0, which SPEC.md and rule 3 forbid a metric, so it's taken to lose the label. An index that only needs symmetry and the triangle inequality would need a second label.
 
 ## Rules that must always hold
-1. An edit distance is the fewest edits that turn one sequence into the other, and a Jaro-Winkler score is the textbook one. A weighted distance is the cheapest way to make the change, and with every cost 1, the pairs' included, each distance and score is exactly the base measure's.
+1. An edit distance is the fewest edits that turn one sequence into the other, and a Jaro-Winkler score is the textbook one, except where rule 4 forbids it. A weighted distance is the cheapest way to make the change, and with every cost 1, the pairs' included, each distance and score is exactly the base measure's.
 2. A cut-off never changes an answer that lies within range, and every other pair is reported as out of range.
 3. A measure that says it's a metric is one: its distance is symmetric, is zero only for equal sequences, and obeys the triangle inequality. Levenshtein and unrestricted Damerau say so, and the other two don't. A weighted measure says so exactly when its base is Levenshtein, inserting costs the same as deleting, and no pair is free.
-4. A score lies between 0 and 1, and is 1 only for equal sequences, even where free pairs put others at distance 0.
+4. A score lies between 0 and 1, and is 1 only for equal sequences. Unequal ones score the largest float below 1 if free pairs put them at distance 0, or if the textbook's Jaro-Winkler score is 1.
 5. No pair takes longer than the product of its lengths calls for, a cut-off gives up early on a pair with too many edits or too few matches, whatever the lengths and costs, and no sequence or cut-off crashes a call.
 6. A program can be released with any items that `==` can compare, unless it forbids panics while comparing its own items could panic.
 7. No costs or pairs crash the making of a weighted measure. It's refused, with the cost or pair at fault, for a cost out of range, an item paired with itself, a pair with two costs, a side of a text pair that isn't one character, or more than 10,000 different paired items.

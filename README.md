@@ -44,7 +44,7 @@ Each takes a measure and then the two sequences. Put `text_` before its name to 
 | `score_at_least(measure, a, b, min_score)` | The score if it's at least `min_score`, or else none |
 
 - **Scores.** For a measure that counts edits, the score is 1 − distance / the longer length. Two empty sequences score 1.
-- **Jaro-Winkler** has a score and no distance, so the distance calls take an `EditMeasure`, which is any of the other three. Passing them `:jaro_winkler` at run time panics, so check a measure that comes from a setting with `EditMeasure.of(measure)`, which gives none for it. Jaro-Winkler uses Winkler's constants: 0.1 for each of up to 4 items of prefix, given only where Jaro's score is over 0.7.
+- **Jaro-Winkler** has a score and no distance, so the distance calls take an `EditMeasure`, which is any of the other three. Passing them `:jaro_winkler` at run time panics, so check a measure that comes from a setting with `EditMeasure.of(measure)`, which gives none for it. Jaro-Winkler uses Winkler's constants: 0.1 for each of up to 4 items of prefix, given only where Jaro's score is over 0.7. If `==` has a tolerance, the textbook can give unequal sequences 1, and those get the largest float below 1.
 - **A character** is what a person sees as one (an extended grapheme cluster), so a flag or an accented letter takes one edit. Case matters, and so does how an accent is encoded. To ignore those, pass each text through `unicode.name_key` first, which also spells ß as ss and drops whitespace at either end. `characters(text)` gives the list that's compared, which you can keep if you compare one non-ASCII text many times.
 - **Items** may have any `==`, but a metric's laws need an ordinary one. They fail for a float that's NaN, which doesn't equal itself, and for a type that calls nearby values equal, where `a == b` and `b == c` don't give `a == c`.
 - **A program can be released** whatever its items are. The one exception is a program that forbids panics, as with `must not panic`, while comparing its own items could panic. Comparing two trees could, by running out of stack.
@@ -162,7 +162,7 @@ These are proved for lists of Ints alone, and not for texts:
 
 ## What's only tested
 - That `characters` splits other text where a person would, and loses none of it. So two texts at distance 0, or with a score of 1, are proved to have equal characters, and only tested to be `==`.
-- That other items, such as words, floats and types with their own `==`, get the textbook's answers. The exception is near pairs of items whose `==` has a tolerance: a pair of unequal items can be refused, and a distance can be more than the cheapest (see REVIEWS.md).
+- That other items, such as words, floats and types with their own `==`, get the textbook's answers, and score 1 just when they're equal. The exception is near pairs of items whose `==` has a tolerance: a pair of unequal items can be refused, and a distance can be more than the cheapest (see REVIEWS.md).
 - That the textbook definitions are written down rightly. The calls are compared with published values, and with plain versions on all short words, on generated ones, and on a few pairs of thousands of items.
 - That any other refusal names the right cost or pair, and that reordering or repeating near pairs changes no answer.
 - That Jaro-Winkler's score is the very nearest float to its fraction. It's compared with big integers on pairs of over 100,000 items, and on counts up to the largest size that a list can have.

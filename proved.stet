@@ -4,6 +4,7 @@
 part weighted_laws
 
 import ./core/edits { Edit, after_edits }
+import ./core/jaro_textbook
 import ./core/making { is_made_from }
 import ./core/recurrence
 import ./core/weighted_edits { base_of, is_restricted, script_cost }
@@ -44,6 +45,13 @@ pub proof fn score_is_one_only_if_equal<T: Equal>(measure: Measure, a: [T], b: [
   } else {
     perfect_score.of_edits(measure, a, b)
   }
+}
+
+// So the score's exception, for unequal sequences, never touches items with an ordinary `==`.
+pub proof fn jaro_winkler_is_the_textbooks<T: Equal>(a: [T], b: [T]) {
+  claim score(:jaro_winkler, a, b) == jaro_textbook.score(a, b)
+
+  perfect_score.of_jaro_winkler(a, b)
 }
 
 pub proof fn is_symmetric<T: Equal>(measure: EditMeasure, a: [T], b: [T]) {
@@ -119,4 +127,10 @@ pub proof fn text_score_is_one_only_if_equal(measure: Measure, a: Str, b: Str) {
   } else {
     perfect_score.of_edits(measure, characters(a), characters(b))
   }
+}
+
+pub proof fn text_jaro_winkler_is_the_textbooks(a: Str, b: Str) {
+  claim text_score(:jaro_winkler, a, b) == jaro_textbook.score(characters(a), characters(b))
+
+  perfect_score.of_jaro_winkler(characters(a), characters(b))
 }

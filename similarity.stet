@@ -15,9 +15,8 @@ import ./core/costs { CheckedCosts, Total }
 import ./core/cut_off
 import ./core/diagonals
 import ./core/jaro
-import ./core/jaro_textbook
 import ./core/making { is_acceptable, is_made_from, makes_a_metric }
-import ./core/measures
+import ./core/measures { just_below_one }
 import ./core/near_pairs { unpaired }
 import ./core/recurrence
 import ./core/refusals
@@ -91,7 +90,7 @@ spec fn textbook_score<T: Equal>(measure: Measure, a: [T], b: [T]) -> F64 {
   require max(a.size, b.size) <= Size.max_items()
   claim 0.0 <= result <= 1.0
 
-  if measure is :jaro_winkler { return jaro_textbook.score(a, b) }
+  if measure is :jaro_winkler { return jaro.defined_score(a, b) }
   longer = max(a.size, b.size)
   if longer == 0 {
     1.0

@@ -153,8 +153,6 @@ fn weighted_score_at_least<T: Equal>(given: Comparison<T>, min_score: F64) -> F6
   if found >= min_score { found } else { none }
 }
 
-const just_below_one = 1.0 - F64.epsilon() / 2.0
-
 fn score_at_distance<T: Equal>(given: Comparison<T>, cost: Total) -> F64 {
   // Free pairs can put unequal sequences at distance 0, but only equal ones may score 1.
   if cost == 0 and given.a != given.b { return just_below_one }

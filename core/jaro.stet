@@ -1,21 +1,35 @@
 // Jaro-Winkler similarity, with Winkler's own constants.
 
 import ../lemmas/matchings
+import ../lemmas/perfect_score
 import ./cut_off
-import ./jaro_score { Counts, max_prefix }
+import ./jaro_score { Counts, Prefix, max_prefix }
 import ./jaro_textbook as textbook
+import ./measures { just_below_one }
+
+// `is_in_order` says that no match at all is out of order, which 0 transpositions doesn't.
+data Matches { counts: Counts, is_in_order: Bool }
+
+// The textbook's score, except that only equal sequences get 1.
+pub spec fn defined_score<T: Equal>(a: [T], b: [T]) -> F64 {
+  claim 0.0 <= result <= 1.0
+
+  if textbook.score(a, b) == 1.0 and a != b { 0.9999999999999999 } else { textbook.score(a, b) }
+}
 
 // Returns the score. With no matches needed, the count is never given up.
 pub fn score<T: Equal>(a: [T], b: [T]) -> F64 {
-  claim result == textbook.score(a, b)
+  claim result == defined_score(a, b)
 
-  counts = count_matches(a, b, 0) else never
-  jaro_score.of(counts, a.size, b.size, common_prefix(a, b))
+  proof perfect_score.is_in_order_if_equal(a, b)
+
+  matched = count_matches(a, b, 0) else never
+  score_of(matched, a.size, b.size, common_prefix(a, b))
 }
 
 // Returns the score if it's at least `min_score`.
 pub fn score_at_least<T: Equal>(a: [T], b: [T], min_score: F64) -> F64? {
-  spec expected = textbook.score(a, b)
+  spec expected = defined_score(a, b)
 
   claim if expected >= min_score { result == expected } else { result is none }
 
@@ -35,8 +49,18 @@ pub fn score_at_least<T: Equal>(a: [T], b: [T], min_score: F64) -> F64? {
     jaro_score.upper_bound(most, a.size, b.size, prefix)
   })
 
-  found = jaro_score.of(try count_matches(a, b, needed), a.size, b.size, prefix)
+  proof perfect_score.is_in_order_if_equal(a, b)
+  found = score_of(try count_matches(a, b, needed), a.size, b.size, prefix)
   if found >= min_score { found } else { none }
+}
+
+// If `==` has a tolerance, a single match can be out of order. The textbook doesn't count that, and
+// may then give unequal sequences a score of 1.
+fn score_of(matched: Matches, a_size: Size, b_size: Size, prefix: Prefix) -> F64 {
+  require matched.counts.fit(a_size, b_size)
+
+  found = jaro_score.of(matched.counts, a_size, b_size, prefix)
+  if found == 1.0 and not matched.is_in_order { just_below_one } else { found }
 }
 
 // Counts the items that the sequences begin with in common, up to the most that earn a bonus.
@@ -49,14 +73,15 @@ fn common_prefix<T: Equal>(a: [T], b: [T]) -> Size {
 
 // Matches each item of `a` with the first equal item of `b` that's near enough and still free. It
 // gives up once too few items are left to make `needed` matches.
-fn count_matches<T: Equal>(a: [T], b: [T], needed: Size) -> Counts? {
+fn count_matches<T: Equal>(a: [T], b: [T], needed: Size) -> Matches? {
   // The callers' guards need only these two, which hold whatever the items' `==` does.
   claim if needed == 0 { result is not none }
-  claim if result is some(counts) { counts.fit(a.size, b.size) }
+  claim if result is some(matched) { matched.counts.fit(a.size, b.size) }
 
-  claim if result is some(counts) {
-    counts.matches == textbook.matches(a, b)
-      and counts.transpositions == textbook.transpositions(a, b)
+  claim if result is some(matched) {
+    matched.counts.matches == textbook.matches(a, b)
+      and matched.counts.transpositions == textbook.transpositions(a, b)
+      and matched.is_in_order == textbook.is_in_order(a, b)
   } else {
     textbook.matches(a, b) < needed
   }
@@ -120,7 +145,8 @@ fn count_matches<T: Equal>(a: [T], b: [T], needed: Size) -> Counts? {
     }
   }
 
-  Counts { matches: matched_in_a.size, transpositions: out_of_order / 2 }
+  counts = Counts { matches: matched_in_a.size, transpositions: out_of_order / 2 }
+  Matches { counts, is_in_order: out_of_order == 0 }
 }
 
 // Moving the skipped positions up by one drops only the position that they're moved over.

@@ -14,7 +14,7 @@ import ./jaro_textbook { exact_score, rounded, steps_below_one }
 // A common prefix earns a bonus for at most this many items.
 pub const max_prefix = 4
 
-type Prefix = Int where 0 <= it <= max_prefix
+pub type Prefix = Int where 0 <= it <= max_prefix
 
 // Fractions are kept as multiples of 1 / one. Any score but 0 is over 1/8, where floats are at
 // least two such steps apart, so knowing which step a score lies in is enough to round it.

@@ -14,6 +14,10 @@ pub spec fn transpositions<T: Equal>(a: [T], b: [T]) -> Int {
   out_of_order(a, b, matching(a, b, a.size), b.size) / 2
 }
 
+pub spec fn is_in_order<T: Equal>(a: [T], b: [T]) -> Bool {
+  out_of_order(a, b, matching(a, b, a.size), b.size) == 0
+}
+
 // Where the common prefix ends, looking from `at` on, or 4 if it's longer.
 pub spec fn prefix<T: Equal>(a: [T], b: [T], at: Int) -> Int {
   decreases max(4 - at, 0)

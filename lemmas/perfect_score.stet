@@ -2,7 +2,7 @@
 
 import ../core/jaro_score
 import ../core/jaro_textbook {
-  matches, matching, out_of_order, partner, prefix, same, score, transpositions,
+  is_in_order, matches, matching, out_of_order, partner, prefix, same, score, transpositions,
 }
 import ../core/measures { EditMeasure }
 import ../core/recurrence { distance }
@@ -53,6 +53,26 @@ pub proof fn of_jaro_winkler<T: Equal>(a: [T], b: [T]) {
       same_items(a, b, a.size, a[at])
       another_differs(a, b, at, a.size)
     }
+  }
+}
+
+// Unlike the last lemma, this doesn't need `==` to be transitive.
+pub proof fn is_in_order_if_equal<T: Equal>(a: [T], b: [T]) {
+  require max(a.size, b.size) <= Size.max_items()
+  claim if score(a, b) == 1.0 { is_in_order(a, b) == (a == b) }
+
+  matchings.are_possible(a, b)
+  jaro_score.is_one_only_if_perfect(
+    a.size,
+    b.size,
+    matches(a, b),
+    transpositions(a, b),
+    prefix(a, b, 0),
+  )
+  if matches(a, b) == a.size == b.size {
+    all_match(a, b, a.size)
+    matchings.one_partner_each(a, b, a.size)
+    lines_up_in_place(a, b, a.size)
   }
 }
 

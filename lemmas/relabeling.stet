@@ -42,6 +42,7 @@ proof fn keeps_cell<T: Equal, U: Equal>(grid: Grid<T>, other: Grid<U>, i: Int, j
 pub proof fn keeps_jaro_winkler<T: Equal, U: Equal>(a: [T], b: [T], c: [U], d: [U]) {
   require agree(a, b, c, d)
   claim score(a, b) == score(c, d)
+  claim (a == b) == (c == d)
 
   keeps_matching(a, b, c, d, a.size)
   keeps_order(a, b, c, d, matching(a, b, a.size), b.size)

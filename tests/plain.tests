@@ -98,7 +98,8 @@ pub fn jaro_winkler<T: Equal>(a: [T], b: [T]) -> F64 {
   var out_of_order = 0, prefix = 0
   for k in 0..m { out_of_order += Int(a[in_a[k]] != b[in_b[k]]) }
   while prefix < min(4, min(a.size, b.size)) and a[prefix] == b[prefix] { prefix += 1 }
-  jaro_winkler_of(a.size, b.size, m, out_of_order / 2, prefix)
+  score = jaro_winkler_of(a.size, b.size, m, out_of_order / 2, prefix)
+  if score == 1.0 and a != b { (1.0).nextafter(0.0) } else { score }
 }
 
 // Works out the score for two sizes, m matches and t transpositions as an exact fraction, and
