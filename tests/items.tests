@@ -1,7 +1,7 @@
 // Items whose `==` isn't plain sameness. The proofs aren't checked for these.
 
 import similarity {
-  EditMeasure, Measure, WeightedMeasure, distance, distance_within, score, score_at_least,
+  EditMeasure, Measure, NearPair, WeightedMeasure, distance, distance_within, score, score_at_least,
 }
 import ./plain
 import ./samples { Letter, Word }
@@ -71,12 +71,69 @@ test "two such items count as the same one, so they can't be a pair" {
   expect WeightedMeasure.new(samples.levenshtein(5, 5, 5), pairs) fails :paired_with_itself(1)
 }
 
-test "an item that equals several paired items counts as the first that was listed" {
+test "an item that equals several kept sides counts as the first" {
   (low, middle, high) = (Note { pitch: 0 }, Note { pitch: 1 }, Note { pitch: 2 })
   far = Note { pitch: 9 }
   pairs = each([(low, far, 2), (high, far, 3)], [(high, far, 3), (low, far, 2)])
   measure = WeightedMeasure.new(samples.levenshtein(5, 5, 5), pairs)
   expect measure.distance([middle], [far]) == pairs[0].2
+}
+
+fn note_pairs(pitches: [NearPair<Int>]) -> List<NearPair<Note>> {
+  pitches.map(((one, other, cost)) => (Note { pitch: one }, Note { pitch: other }, cost))
+}
+
+fn between_notes(pairs: [NearPair<Int>], from: Int, to: Int) -> Int {
+  measure = WeightedMeasure.new(samples.levenshtein(10, 10, 10), note_pairs(pairs))
+  measure.distance(pitched([from]), pitched([to]))
+}
+
+test "a side that equals an earlier one isn't kept, so an item that equals only it is in no pair" {
+  expect between_notes([(0, 20, 9), (1, 40, 0)], 2, 40) == 10
+  expect between_notes([(0, 20, 9), (1, 40, 0)], each(0, 1), 40) == 0
+  expect between_notes([(0, 20, 9), (1, 40, 2), (3, 40, 7)], 2, 40) == 7
+}
+
+test "so a distance between notes needn't be the cheapest way" {
+  expect between_notes([(1, 40, 0)], each(0, 2), 40) == 0
+  expect between_notes([(1, 40, 0)], 0, 2) == 10
+}
+
+type Pitch = Int where 0 <= it <= 12
+type NearCost = Int where 0 <= it <= 10
+
+test "an item counts as the first kept side that it equals" (
+  drawn: List<(Pitch, Pitch, NearCost)>,
+) {
+  var kept = List<Note>(), pairs = List<NearPair<Note>>(), by_place = List<NearPair<Int>>()
+  for (low, high, cost) in drawn {
+    (one, other) = (Note { pitch: low }, Note { pitch: high })
+    var sides = copy kept
+    sides.push_unique(one)
+    sides.push_unique(other)
+    (first, second) = (sides.find(one) else panic("kept"), sides.find(other) else panic("kept"))
+    is_repeat = by_place.any(((x, y, _)) => (x, y) == (first, second) or (y, x) == (first, second))
+
+    // These would be refused, or might be.
+    if one == other or first == second or is_repeat { continue }
+    kept = sides
+    pairs.push((one, other, cost))
+    by_place.push((first, second, cost))
+  }
+
+  costs = samples.levenshtein(10, 10, 10)
+  measure = WeightedMeasure.new(costs, pairs)
+  all_notes = List.filled_by(15, at => Note { pitch: at - 1 })
+  for from in all_notes {
+    for to in all_notes {
+      var expected = if from == to { 0 } else { 10 }
+      if from != to and kept.find(from) is some(x) and kept.find(to) is some(y) and x != y {
+        expected = plain.weighted_distance(costs, by_place, [x], [y])
+      }
+
+      expect measure.distance([from], [to]) == expected
+    }
+  }
 }
 
 test "the items' own == decides which sequences at distance 0 score 1" {
