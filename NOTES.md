@@ -1,13 +1,12 @@
 # Notes
 
 ## Open questions about the spec
-- Should sequences that differ only by free replacements, such as "CAT" and "cat", score 1? Their distance is 0, so the score's formula gives 1, but rule 4 keeps that for equal sequences and the ticket for free pairs doesn't name it. They're given the largest float below 1, so a `min_score` of 1 leaves them out.
-- Should a measure with a free pair keep the label "metric"? It puts unequal sequences at distance 0, which SPEC.md and rule 3 forbid a metric, so it's taken to lose the label. An index that only needs symmetry and the triangle inequality would need a second label.
+- Should a weighted cut-off on lists also spare the search of the paired items? A call looks up each of its items first, as README.md says, so a million words against thousands of paired ones take seconds even if the pair is out of range at once. Rule 5 is taken to cover the comparing, and not that search.
 
 ## Rules that must always hold
-1. An edit distance is the fewest edits that turn one sequence into the other, and a Jaro-Winkler score is the textbook one, except where rule 4 forbids it. A weighted distance is the cheapest way to make the change, and with every cost 1, the pairs' included, each distance and score is exactly the base measure's.
+1. An edit distance is the fewest edits that turn one sequence into the other, and a Jaro-Winkler score is the textbook one, except where rule 4 forbids it. A weighted distance is the cheapest way to make the change, unless it has near pairs of items whose `==` has a tolerance. With every cost 1, the pairs' included, each distance and score is exactly the base measure's.
 2. A cut-off never changes an answer that lies within range, and every other pair is reported as out of range.
-3. A measure that says it's a metric is one: its distance is symmetric, is zero only for equal sequences, and obeys the triangle inequality. Levenshtein and unrestricted Damerau say so, and the other two don't. A weighted measure says so exactly when its base is Levenshtein, inserting costs the same as deleting, and no pair is free.
+3. A measure that says it's a metric is one: its distance is symmetric, is zero only for equal sequences, and obeys the triangle inequality. Levenshtein and unrestricted Damerau say so, and the other two don't. A weighted measure says so exactly when its base is Levenshtein, inserting costs the same as deleting, and no pair is free. There's no second label for one that's only symmetric and obeys the triangle inequality.
 4. A score lies between 0 and 1, and is 1 only for equal sequences. Unequal ones score the largest float below 1 if free pairs put them at distance 0, or if the textbook's Jaro-Winkler score is 1.
 5. No pair takes longer than the product of its lengths calls for, a cut-off gives up early on a pair with too many edits or too few matches, whatever the lengths and costs, and no sequence or cut-off crashes a call.
 6. A program can be released with any items that `==` can compare, unless it forbids panics while comparing its own items could panic.
@@ -16,7 +15,7 @@
 
 ## Other rules
 - A near pair costs from 0 to the cost to replace. One at 0 is free, and chains like any other. Swapped items are edited no further, even for free.
-- Where `==` has a tolerance, an item that equals several paired items counts as the first that was listed. So for such items alone, the pairs' order can change an answer or a refusal.
+- Where `==` has a tolerance, each item counts as the first kept side that it equals, by the rule in README.md. Refusals go by those sides too, so for such items alone, the pairs' order can change an answer or a refusal.
 - The label "metric" covers distances only. `1 - score` breaks the triangle inequality ("ab", "abc", "bc").
 - Texts aren't normalized, and nor are the sides of a near pair. Two encodings of one accented letter differ, so without free pairs a distance is zero exactly when the texts are `==`.
 - Jaro-Winkler's cut-off stops early for too few matches, and needn't for items that are only out of order.

@@ -71,7 +71,7 @@ test "a slip onto the next key is cheap" {
 `WeightedMeasure` has the same calls for lists, as in `WeightedMeasure<Syllable>.new(costs, [(:whistle, :trill, 2)])`. It keeps a copy of each item that's in a pair.
 
 - **The base** is `:levenshtein` or `:restricted_damerau(swap: cost)`. Each edit's cost is from 1 to 1,000.
-- **A near pair** is two items and what replacing either by the other costs, from 0 up to `replace`. The pairs' order doesn't matter, and one may be repeated at the same cost. That takes an ordinary `==`: an item that equals several paired items counts as the first.
+- **A near pair** is two items and what replacing either by the other costs, from 0 up to `replace`. The pairs' order doesn't matter, and one may be repeated at the same cost. That takes an ordinary `==`, and other items have [a rule of their own](#items-with-a-tolerance).
 - **A measure holds at most 10,000 different paired items,** with any number of pairs among them. Linking thousands of items together, so that chains lead from each to all the others, can take minutes.
 - **`new` fails** with a `Refusal`, which prints as a sentence. `:cost_out_of_range` names the edit. `:pair_cost_out_of_range`, `:paired_with_itself`, `:conflicting_costs`, `:too_many_items` and, for text, `:not_one_character` give the pair's index in your list, from 0. For `:too_many_items`, that's the first pair that goes over the limit.
 - **The distance** is the least total cost of the base's edits that turn the first sequence into the second, and its cut-off is a cost too. A replacement costs the cheapest chain of near pairs between its items, or `replace` if that's less. Swapped items are edited no further, even for free.
@@ -101,6 +101,16 @@ test "capitals are free" {
 ```
 
 Accents work the same way, as in `("é", "e", 0)`, with a pair for each encoding that your texts use. To find the sequences that differ only by free replacements, use a `max_distance` of 0, since a `min_score` of 1 finds only equal ones.
+
+### Items with a tolerance
+If `==` calls nearby values equal, an item may equal several sides of your pairs. Then their order matters:
+- The pairs are read in order, each from left to right. A side is kept unless it equals one that's already kept.
+- Any item, a side included, counts as the first kept side that it equals. If it equals none, it's in no pair.
+- Replacing between unequal items that count as the same side costs the ordinary amount.
+
+Say that notes are equal if their pitches differ by at most 1, and every edit costs 10. With the pairs `(0, 20, 9)` and `(1, 40, 0)`, the kept sides are 0, 20 and 40. So notes 0 and 1 are both 0 from 40, but note 2 is in no pair, and is 10 from it. The limit of 10,000 counts kept sides, and a pair whose sides count as the same one is refused as `:paired_with_itself`.
+
+**Such items' distance needn't be the cheapest way.** With only the pair `(1, 40, 0)`, notes 0 and 2 are each 0 from 40, but 10 from each other.
 
 ## Speed
 The worst case grows with the product of the lengths, and memory with their sum. An edit distance takes at most about the longer length times the distance or the cut-off, whichever is less. A text is always read to its end first, whatever the cut-off. On one core, for the three edit measures:
@@ -162,7 +172,7 @@ These are proved for lists of Ints alone, and not for texts:
 
 ## What's only tested
 - That `characters` splits other text where a person would, and loses none of it. So two texts at distance 0, or with a score of 1, are proved to have equal characters, and only tested to be `==`.
-- That other items, such as words, floats and types with their own `==`, get the textbook's answers, and score 1 just when they're equal. The exception is near pairs of items whose `==` has a tolerance: a pair of unequal items can be refused, and a distance can be more than the cheapest (see REVIEWS.md).
+- That other items, such as words, floats and types with their own `==`, get the textbook's answers, and score 1 just when they're equal. Where `==` has a tolerance, near pairs follow [their own rule](#items-with-a-tolerance) instead, which is only tested too.
 - That the textbook definitions are written down rightly. The calls are compared with published values, and with plain versions on all short words, on generated ones, and on a few pairs of thousands of items.
 - That any other refusal names the right cost or pair, and that reordering or repeating near pairs changes no answer.
 - That Jaro-Winkler's score is the very nearest float to its fraction. It's compared with big integers on pairs of over 100,000 items, and on counts up to the largest size that a list can have.

@@ -44,6 +44,7 @@ pub fn WeightedMeasure.is_metric(self) -> Bool { @costs.is_metric() and not @cha
 
 // Returns the least total cost of the base's edits that turn `a` into `b`. Replacing one item by
 // another costs the cheapest chain of near pairs between them, or the ordinary cost if that's less.
+// If `==` has a tolerance, the distance can be more than that, as README.md explains.
 pub fn WeightedMeasure.distance(self, a: [T], b: [T]) -> Int {
   claim result == weighted_recurrence.distance(@weights(), a, b)
   claim never panics
