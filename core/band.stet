@@ -174,24 +174,8 @@ fn narrowed<T: Equal>(
 
   goal = given.b.size - given.a.size
   var low = band.low, high = band.high
-  while low < goal and is_spent(given, band, row, low, above, current) {
-    invariant if is_filled {
-      every diagonal in band.low..low { is_dead_diagonal(grid, band.limit, row - 1, diagonal) }
-    }
-
-    low += 1
-  }
-
-  while high > goal and is_spent(given, band, row, high, above, current) {
-    invariant if is_filled {
-      every diagonal in high + 1..band.high + 1 {
-        is_dead_diagonal(grid, band.limit, row - 1, diagonal)
-      }
-    }
-
-    high -= 1
-  }
-
+  while low < goal and is_spent(given, band, row, low, above, current) { low += 1 }
+  while high > goal and is_spent(given, band, row, high, above, current) { high -= 1 }
   Band { ..band, low, high }
 }
 

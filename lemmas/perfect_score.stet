@@ -61,7 +61,6 @@ pub proof fn is_in_order_if_equal<T: Equal>(a: [T], b: [T]) {
   require max(a.size, b.size) <= Size.max_items()
   claim if score(a, b) == 1.0 { is_in_order(a, b) == (a == b) }
 
-  matchings.are_possible(a, b)
   jaro_score.is_one_only_if_perfect(
     a.size,
     b.size,

@@ -80,9 +80,6 @@ proof fn falls_only_by_a_swap<T: Equal>(grid: Grid<T>, i: Int, j: Int) {
   // An insertion or a deletion that leads here also leads to the cells before this one.
   (k, l) = origin(grid, i, j)
   if (k == i or l == j) and k >= 1 and l >= 1 { falls_only_by_a_swap(grid, k, l) }
-  step(grid, k - 1, l - 1, i - 1, j - 1)
-  step(grid, k - 2, l - 2, i - 2, j - 2)
-  step(grid, i - 1, j - 1, k, l)
 }
 
 pub proof fn at_most_worst<T: Equal>(grid: Grid<T>, i: Int, j: Int) {
