@@ -1,7 +1,7 @@
 #!/bin/sh
-# Releases a program for each kind of item that `==` can compare, which test/release.sh only samples.
-# Each must be released with nothing cached, and give the same answers. It takes some minutes, so run
-# it by hand from the package's top, after any change to generic code or its proofs.
+# Releases a program for each kind of item that `==` can compare, which test/ only samples. Each
+# must be released with nothing cached, and give the same answers. It takes some minutes, so run it
+# by hand from the package's top, after any change to generic code or its proofs.
 set -e
 package=$PWD
 program=$(mktemp -d)
