@@ -1,6 +1,7 @@
 #!/bin/sh
 # Releases programs that make one call on items with their own `==`. Nothing is cached, since a
 # proof that's left over from another release can let one pass that would fail on a user's machine.
+# It takes about a minute, so run it by hand from the package's top.
 set -e
 package=$PWD
 programs=$(mktemp -d)
