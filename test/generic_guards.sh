@@ -4,11 +4,16 @@
 # such guard has to be one that a plain check rules out. This tries every call on several kinds of
 # item, and fails if a guard is left in any file that has a type parameter.
 set -e
-mkdir -p tmp
-folder=$(mktemp -d tmp/guards.XXXXXX)
-trap 'rm -rf "$folder"' EXIT
-cat > "$folder/main.stet" <<'EOF'
-import similarity { Costs, Measure, WeightedMeasure }
+package=$PWD
+program=$(mktemp -d)
+trap 'rm -rf "$program"' EXIT
+cd "$program"
+mkdir src
+cp "$package/package.stet" .
+cat > src/main.stet <<'EOF'
+must not panic  // This has the check list the package's guards too.
+
+import local/similarity { Costs, Measure, WeightedMeasure }
 
 type Near { pitch: Int }
 type Octave { pitch: Int }
@@ -57,11 +62,15 @@ fn main() {
   make_every_call(1, 5)
 }
 EOF
-stet check -v "$folder/main.stet" > "$folder/log" 2>&1 || { cat "$folder/log"; exit 1; }
+stet add "$package" local/similarity
+stet check -v > log 2>&1 || { cat log; exit 1; }
+
+# The table of chains has guards that aren't generic, so a list without those is the wrong list.
+grep -q '^deps/local.similarity/core/chains.stet:' log
 
 status=0
-for file in $(grep -l '<T[:>]' *.stet core/*.stet); do
-  if grep "^$file:[0-9]" "$folder/log"; then status=1; fi
+for file in $(grep -l '<T[:>]' deps/local.similarity/*.stet deps/local.similarity/core/*.stet); do
+  if grep "^$file:[0-9]" log; then status=1; fi
 done
 
 exit $status
