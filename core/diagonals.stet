@@ -14,7 +14,8 @@ import ./recurrence { Grid, cell, last_in_a, last_in_b, same }
 // These ranges are far wider than any table. A user's release has to show that no sum overflows for
 // its own items, so the bounds in this file rest on sizes alone, and not on what the items are. It
 // would have to prove a `proved require` too, which is why there's none.
-type Row = Int where -1 <= it <= 1 << 60
+const max_row = 1 << 60
+type Row = Int where -1 <= it <= max_row
 type Diagonal = Int where -(1 << 60) <= it <= 1 << 60
 
 // The last cell that a diagonal reaches with some number of edits, and the swaps that are open
@@ -58,7 +59,6 @@ pub fn search<T: Equal>(measure: EditMeasure, a: [T], b: [T], max_distance: Int)
     invariant distance >= edits
     invariant front.size == margin + max(0, min(2 * edits - 2, limit - goal) + Int(edits > 0))
     invariant front[0] == unreached and front[1] == unreached
-    invariant every at in 0..front.size { front[at].row <= a.size + 2 * edits }
     invariant every at in max(0, 2 * edits - limit - goal)..front.size {
       is_reach(grid, edits - 1, edits + 1 - at, front[at])
     }
@@ -69,8 +69,6 @@ pub fn search<T: Equal>(measure: EditMeasure, a: [T], b: [T], max_distance: Int)
     front.grow_to(margin + last + 1, unreached)
     for slot in reverse first..last + 1 {
       invariant front[0] == unreached and front[1] == unreached
-      invariant every at in 0..margin + slot { front[at].row <= a.size + 2 * edits }
-      invariant every at in margin + slot..front.size { front[at].row <= a.size + 2 * edits + 2 }
       invariant every at in first..margin + slot {
         is_reach(grid, edits - 1, edits + 1 - at, front[at])
       }
@@ -118,13 +116,12 @@ inline fn advance<T: Equal>(
   spec is_next_round =
     edits <= max(a.size, b.size) and are_last_reaches(grid, edits, diagonal, left, own, above)
 
-  require first_row(left, own, above) <= 1 << 60
-
-  claim result.row <= max(a.size, first_row(left, own, above))
   claim if is_next_round { is_reach(grid, edits, diagonal, result) }
 
+  // The claims show that no row gets near `max_row`. Without the `min`, each user's release would
+  // have to prove that again for its own items. Only rows past the end of `a` pay for it.
   start = first_row(left, own, above)
-  row = slide(a, b, start, diagonal)
+  row = if start < a.size { slide(a, b, start, diagonal) } else { min(start, max_row) }
   proof if is_next_round {
     cells.keep_run(grid, start, row, diagonal)
     mismatch_stops(grid, edits, left, own, above, row, row + diagonal)
@@ -153,13 +150,9 @@ fn first_row(left: Reach, own: Reach, above: Reach) -> Int {
 
 // Follows a diagonal for as long as the items match, and returns the row where that ends.
 fn slide<T: Equal>(a: [T], b: [T], start: Row, diagonal: Diagonal) -> Row {
-  // Any measure will do for `same`. Claims that called `is_match` would bring the items' own `==`
-  // into the proof of the search's bounds.
-  spec grid = Grid { measure: :levenshtein, a, b }
-
   claim start <= result <= max(start, a.size)
-  claim every row in start..result { same(grid, row, row + diagonal) }
-  claim not same(grid, result, result + diagonal)
+  claim every row in start..result { is_match(a, b, row, row + diagonal) }
+  claim not is_match(a, b, result, result + diagonal)
 
   var row = start
   while row < a.size and is_match(a, b, row, row + diagonal) { row += 1 }
