@@ -44,7 +44,7 @@ Each takes a measure and then the two sequences. Put `text_` before its name to 
 | `score_at_least(measure, a, b, min_score)` | The score if it's at least `min_score`, or else none |
 
 - **Scores.** For a measure that counts edits, the score is 1 − distance / the longer length. Two empty sequences score 1.
-- **Jaro-Winkler** has a score and no distance, so the distance calls take an `EditMeasure`, which is any of the other three. Passing them `:jaro_winkler` at run time panics, so check a measure that comes from a setting with `EditMeasure.of(measure)`, which gives none for it. Jaro-Winkler uses Winkler's constants: 0.1 for each of up to 4 items of prefix, given only where Jaro's score is over 0.7. If `==` has a tolerance, the textbook can give unequal sequences 1, and those get the largest float below 1.
+- **Jaro-Winkler** has a score and no distance, so the distance calls take an `EditMeasure`, which is any of the other three. The checker reports `:jaro_winkler` where it's written out in such a call. If it only arrives at run time, the call panics, so check a measure that comes from a setting with `EditMeasure.of(measure)`, which gives none for it. Jaro-Winkler uses Winkler's constants: 0.1 for each of up to 4 items of prefix, given only where Jaro's score is over 0.7. If `==` has a tolerance, the textbook can give unequal sequences 1, and those get the largest float below 1.
 - **A character** is what a person sees as one (an extended grapheme cluster), so a flag or an accented letter takes one edit. Case matters, and so does how an accent is encoded. To ignore those, pass each text through `unicode.name_key` first, which also spells ß as ss and drops whitespace at either end. `characters(text)` gives the list that's compared, which you can keep if you compare one non-ASCII text many times.
 - **Items** may have any `==`, but a metric's laws need an ordinary one. They fail for a float that's NaN, which doesn't equal itself, and for a type that calls nearby values equal, where `a == b` and `b == c` don't give `a == c`.
 - **A program can be released** whatever its items are. The one exception is a program that forbids panics, as with `must not panic`, while comparing its own items could panic. Comparing two trees could, by running out of stack.
@@ -100,7 +100,7 @@ test "capitals are free" {
 }
 ```
 
-Accents work the same way, as in `("é", "e", 0)`, with a pair for each encoding that your texts use. To find the sequences that differ only by free replacements, use a `max_distance` of 0, since a `min_score` of 1 finds only equal ones.
+Accents work the same way, as in `("é", "e", 0)`. A pair's sides aren't normalized, so give a pair for each encoding that your texts use. To find the sequences that differ only by free replacements, use a `max_distance` of 0, since a `min_score` of 1 finds only equal ones.
 
 ### Items with a tolerance
 If `==` calls nearby values equal, an item may equal several sides of your pairs. Then their order matters:
@@ -108,7 +108,7 @@ If `==` calls nearby values equal, an item may equal several sides of your pairs
 - Any item, a side included, counts as the first kept side that it equals. If it equals none, it's in no pair.
 - Replacing between unequal items that count as the same side costs the ordinary amount.
 
-Say that notes are equal if their pitches differ by at most 1, and every edit costs 10. With the pairs `(0, 20, 9)` and `(1, 40, 0)`, the kept sides are 0, 20 and 40. So notes 0 and 1 are both 0 from 40, but note 2 is in no pair, and is 10 from it. The limit of 10,000 counts kept sides, and a pair whose sides count as the same one is refused as `:paired_with_itself`.
+Say that notes are equal if their pitches differ by at most 1, and every edit costs 10. With the pairs `(0, 20, 9)` and `(1, 40, 0)`, the kept sides are 0, 20 and 40. So notes 0 and 1 are both 0 from 40, but note 2 is in no pair, and is 10 from it. Refusals go by the kept sides too, so the pairs' order can change those. The limit of 10,000 counts kept sides. A pair whose sides count as the same one is refused as `:paired_with_itself`, and two pairs that give the same two kept sides different costs as `:conflicting_costs`.
 
 **Such items' distance needn't be the cheapest way.** With only the pair `(1, 40, 0)`, notes 0 and 2 are each 0 from 40, but 10 from each other.
 
