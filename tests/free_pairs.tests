@@ -45,6 +45,26 @@ test "swapped items aren't replaced, even for free" {
   expect measure.distance("cTa", "cat") == 20
 }
 
+test "free capitals don't reach swapped letters" {
+  pairs: List<NearPair<Text>> = [("T", "t", 0), ("E", "e", 0), ("H", "h", 0)]
+  measure = WeightedTextMeasure.new(with_swaps(10, 10, 10, 7), pairs)
+  expect measure.distance(each("teh", "Teh"), "the") == 7
+  expect measure.distance("TEH", "the") == 20
+}
+
+test "each encoding of an accent needs its own free pair" {
+  (composed, decomposed) = ("caf\u{e9}", "cafe\u{301}")
+  one = WeightedTextMeasure.new(levenshtein(10, 10, 10), [("\u{e9}", "e", 0)])
+  expect one.distance(composed, "cafe") == 0
+  expect one.distance(decomposed, "cafe") == 10
+  expect one.score(decomposed, "cafe") == 0.75
+
+  pairs: List<NearPair<Text>> = [("\u{e9}", "e", 0), ("e\u{301}", "e", 0)]
+  both = WeightedTextMeasure.new(levenshtein(10, 10, 10), pairs)
+  expect both.distance(composed, decomposed) == 0
+  expect both.score(composed, decomposed) == 0.9999999999999999
+}
+
 type Syllable = whistle | slur | trill | buzz
 
 test "a chain of free pairs is free" {

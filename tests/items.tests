@@ -41,6 +41,13 @@ test "any test for == gets the textbook's answers" (a: Word, b: Word) {
   expect_plain_answers(measure, floats(a), floats(b))
 }
 
+test "a list with a NaN in it differs from itself" {
+  items = [1.0, 0.0 / 0.0, 2.0]
+  expect distance(:levenshtein, items, items) == 1
+  expect score(:levenshtein, items, items) == 0.6666666666666666
+  expect score(:jaro_winkler, items, items) == 0.8
+}
+
 test "but a metric's laws need one that's transitive" {
   (low, middle, high) = (notes([0]), notes([1]), notes([2]))
   expect distance(:levenshtein, low, middle) + distance(:levenshtein, middle, high) == 0
@@ -83,9 +90,24 @@ fn note_pairs(pitches: [NearPair<Int>]) -> List<NearPair<Note>> {
   pitches.map(((one, other, cost)) => (Note { pitch: one }, Note { pitch: other }, cost))
 }
 
+fn for_notes(pairs: [NearPair<Int>]) -> WeightedMeasure<Note> {
+  WeightedMeasure.new(samples.levenshtein(10, 10, 10), note_pairs(pairs))
+}
+
 fn between_notes(pairs: [NearPair<Int>], from: Int, to: Int) -> Int {
-  measure = WeightedMeasure.new(samples.levenshtein(10, 10, 10), note_pairs(pairs))
-  measure.distance(pitched([from]), pitched([to]))
+  for_notes(pairs).distance(pitched([from]), pitched([to]))
+}
+
+test "two pairs of notes that have the same kept sides need the same cost" {
+  expect for_notes([(0, 20, 3), (1, 21, 4)]) fails :conflicting_costs(1)
+  expect between_notes([(0, 20, 3), (1, 21, 3)], 1, 19) == 3
+}
+
+test "the limit of 10,000 paired items counts only the kept sides" {
+  set_time_limit(120s)
+  full = List.filled_by(5000, at => (6 * at, 6 * at + 3, 3))
+  expect between_notes(full + [(4, 7, 3)], 0, 9) == 9
+  expect for_notes(full + [(4, 30_000, 3)]) fails :too_many_items(5000)
 }
 
 test "a side that equals an earlier one isn't kept, so an item that equals only it is in no pair" {

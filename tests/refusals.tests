@@ -96,6 +96,20 @@ test "a refusal's message says which pair is at fault" {
   expect "{refusal}".contains("the pair at index 7")
 }
 
+fn refusal_of(pairs: [NearPair<Text>]) -> Text {
+  _ = for_text(pairs) catch refusal { return "{refusal}" }
+  "accepted"
+}
+
+test "a refusal of a text pair prints as a sentence" {
+  expect refusal_of([("a", "s", 6), ("d", "d", 6)])
+    == "the pair at index 1 has the same item on both sides"
+  expect refusal_of([("a", "s", 6), ("s", "a", 5)])
+    == "the pair at index 1 repeats an earlier pair at another cost"
+  expect refusal_of([("a", "s", 6), ("ph", "f", 3)])
+    == "a side of the pair at index 1 isn't exactly one character"
+}
+
 // Returns the pairs 0 and 1, 2 and 3, and so on.
 fn separate_pairs(count: Size) -> List<NearPair<Int>> {
   List.filled_by(count, at => (2 * at, 2 * at + 1, 3))

@@ -32,6 +32,12 @@ test "that works for letters with more than one lower case" {
   expect loose_distance("Straße", "STRASSE") == 0
 }
 
+test "name_key drops the spaces around a text, but doesn't fold the Turkish İ and ı" {
+  expect loose_distance(" Wren ", "wren") == 0
+  expect loose_distance("İstanbul", "istanbul") == 1
+  expect loose_distance("ISPARTA", "ısparta") == 1
+}
+
 test "any two ASCII bytes count as the characters that they make" {
   for first in 0..128 {
     for second in 0..128 {
