@@ -7,8 +7,8 @@ import ./jaro_score { Counts, Prefix, max_prefix }
 import ./jaro_textbook as textbook
 import ./measures { just_below_one }
 
-// `is_in_order` says that no match at all is out of order, which 0 transpositions doesn't.
-data Matches { counts: Counts, is_in_order: Bool }
+// The positions of a that are matched, in order, and whether each position of b is.
+data Matching { in_a: List<Size>, is_taken: List<Bool> }
 
 // The textbook's score, except that only equal sequences get 1.
 pub spec fn defined_score<T: Equal>(a: [T], b: [T]) -> F64 {
@@ -23,8 +23,8 @@ pub fn score<T: Equal>(a: [T], b: [T]) -> F64 {
 
   proof perfect_score.is_in_order_if_equal(a, b)
 
-  matched = count_matches(a, b, 0) else never
-  score_of(matched, a.size, b.size, common_prefix(a, b))
+  counts = count_matches(a, b, 0) else never
+  score_of(counts, a.size, b.size, common_prefix(a, b))
 }
 
 // Returns the score if it's at least `min_score`.
@@ -56,11 +56,11 @@ pub fn score_at_least<T: Equal>(a: [T], b: [T], min_score: F64) -> F64? {
 
 // If `==` has a tolerance, a single match can be out of order. The textbook doesn't count that, and
 // may then give unequal sequences a score of 1.
-fn score_of(matched: Matches, a_size: Size, b_size: Size, prefix: Prefix) -> F64 {
-  require matched.counts.fit(a_size, b_size)
+fn score_of(counts: Counts, a_size: Size, b_size: Size, prefix: Prefix) -> F64 {
+  require counts.fit(a_size, b_size)
 
-  found = jaro_score.of(matched.counts, a_size, b_size, prefix)
-  if found == 1.0 and not matched.is_in_order { just_below_one } else { found }
+  found = jaro_score.of(counts, a_size, b_size, prefix)
+  if found == 1.0 and counts.out_of_order > 0 { just_below_one } else { found }
 }
 
 // Counts the items that the sequences begin with in common, up to the most that earn a bonus.
@@ -71,17 +71,30 @@ fn common_prefix<T: Equal>(a: [T], b: [T]) -> Size {
   a.first_items(max_prefix).common_prefix(b).size
 }
 
-// Matches each item of `a` with the first equal item of `b` that's near enough and still free. It
-// gives up once too few items are left to make `needed` matches.
-fn count_matches<T: Equal>(a: [T], b: [T], needed: Size) -> Matches? {
+// Returns none if it finds early that there are fewer than `needed` matches.
+fn count_matches<T: Equal>(a: [T], b: [T], needed: Size) -> Counts? {
   // The callers' guards need only these two, which hold whatever the items' `==` does.
   claim if needed == 0 { result is not none }
-  claim if result is some(matched) { matched.counts.fit(a.size, b.size) }
+  claim if result is some(counts) { counts.fit(a.size, b.size) }
 
-  claim if result is some(matched) {
-    matched.counts.matches == textbook.matches(a, b)
-      and matched.counts.transpositions == textbook.transpositions(a, b)
-      and matched.is_in_order == textbook.is_in_order(a, b)
+  claim if result is some(counts) {
+    counts.matches == textbook.matches(a, b) and counts.out_of_order == textbook.out_of_order(a, b)
+  } else {
+    textbook.matches(a, b) < needed
+  }
+
+  found = try find_matches(a, b, needed)
+  Counts { matches: found.in_a.size, out_of_order: count_out_of_order(a, b, found) }
+}
+
+// Matches each item of `a` with the first equal item of `b` that's near enough and still free. It
+// gives up once too few items are left to make `needed` matches.
+fn find_matches<T: Equal>(a: [T], b: [T], needed: Size) -> Matching? {
+  claim if needed == 0 { result is not none }
+  claim if result is some(found) { found.fits(a.size, b.size) }
+
+  claim if result is some(found) {
+    is_textbooks(a, b, found)
   } else {
     textbook.matches(a, b) < needed
   }
@@ -128,25 +141,49 @@ fn count_matches<T: Equal>(a: [T], b: [T], needed: Size) -> Matches? {
     }
   }
 
+  Matching { in_a: matched_in_a, is_taken }
+}
+
+// Lines up the matched items of `a` with those of `b`, and counts the pairs that differ.
+fn count_out_of_order<T: Equal>(a: [T], b: [T], found: Matching) -> Size {
+  require found.fits(a.size, b.size)
+  claim result <= found.in_a.size
+  claim if is_textbooks(a, b, found) { result == textbook.out_of_order(a, b) }
+
+  proof matchings.one_partner_each(a, b, a.size)
+
   var next = 0, out_of_order = 0
   for at, item in b {
-    invariant out_of_order <= next == is_taken[..at].count(taken => taken)
-    invariant out_of_order == textbook.out_of_order(a, b, textbook.matching(a, b, a.size), at)
+    invariant out_of_order <= next == found.is_taken[..at].count(taken => taken)
+    invariant if is_textbooks(a, b, found) {
+      out_of_order == textbook.out_of_order_in(a, b, textbook.matching(a, b, a.size), at)
+    }
 
     // Stopping after the last match also keeps `next` in range without a proof about the items.
-    if next == matched_in_a.size {
-      proof matchings.only_matches_are_out_of_order(a, b, at, b.size)
+    if next == found.in_a.size {
+      proof if is_textbooks(a, b, found) {
+        matchings.only_matches_are_out_of_order(a, b, at, b.size)
+      }
+
       break
     }
 
-    if is_taken[at] {
-      out_of_order += Int(a[matched_in_a[next]] != item)
+    if found.is_taken[at] {
+      out_of_order += Int(a[found.in_a[next]] != item)
       next += 1
     }
   }
 
-  counts = Counts { matches: matched_in_a.size, transpositions: out_of_order / 2 }
-  Matches { counts, is_in_order: out_of_order == 0 }
+  out_of_order
+}
+
+fn Matching.fits(self, a_size: Size, b_size: Size) -> Bool {
+  @in_a.size <= min(a_size, b_size) and @in_a.all(at => at < a_size) and @is_taken.size == b_size
+}
+
+spec fn is_textbooks<T: Equal>(a: [T], b: [T], found: Matching) -> Bool {
+  expected = textbook.matching(a, b, a.size)
+  found.in_a == expected.in_a and found.is_taken == expected.is_taken
 }
 
 // Moving the skipped positions up by one drops only the position that they're moved over.

@@ -26,20 +26,23 @@ const max_short_size = 1 << 16
 // What `add_fractions` is given is under a product of two sizes.
 const max_numerator: i128 = i128(1) << 112
 
+// How many items are matched, and how many of those are out of order.
+pub data Counts { matches: Size, out_of_order: Size }
+
 // A transposition is two matches that are out of order. An odd one over isn't counted.
-pub data Counts { matches: Size, transpositions: Size }
+fn Counts.transpositions(self) -> Size { @out_of_order / 2 }
 
 // Whether two sequences of these sizes could have these counts. This is a plain `require` below,
 // since a user's release would have to prove a `proved` one again for its own type of item.
 pub fn Counts.fit(self, a_size: Size, b_size: Size) -> Bool {
-  2 * @transpositions <= @matches <= min(a_size, b_size) and max(a_size, b_size) <= Size.max_items()
+  @out_of_order <= @matches <= min(a_size, b_size) and max(a_size, b_size) <= Size.max_items()
 }
 
 // Returns the float that's nearest to the exact score.
 pub fn of(counts: Counts, a_size: Size, b_size: Size, prefix: Prefix) -> F64 {
   require counts.fit(a_size, b_size)
   claim result
-    == rounded(exact_score(a_size, b_size, counts.matches, counts.transpositions, prefix))
+    == rounded(exact_score(a_size, b_size, counts.matches, counts.transpositions(), prefix))
   claim never panics
 
   if counts.matches == 0 {
@@ -51,7 +54,7 @@ pub fn of(counts: Counts, a_size: Size, b_size: Size, prefix: Prefix) -> F64 {
     missing = missing_times((10 - prefix) * one, counts, a_size, b_size)
   }
 
-  proof steps_of(a_size, b_size, counts.matches, counts.transpositions, prefix)
+  proof steps_of(a_size, b_size, counts.matches, counts.transpositions(), prefix)
   score_without(missing / 30)
 }
 
@@ -74,13 +77,14 @@ fn score_without(steps: Int) -> F64 { F64(2 * (one - steps) - 1) / F64(2 * one) 
 // Returns scale * missing, rounded down.
 fn missing_times(scale: Int, counts: Counts, a_size: Size, b_size: Size) -> Int {
   require 0 <= scale <= 10 * one, counts.matches > 0, counts.fit(a_size, b_size)
-  claim result == scaled_missing(scale, a_size, b_size, counts.matches, counts.transpositions)
+  claim result == scaled_missing(scale, a_size, b_size, counts.matches, counts.transpositions())
   claim never panics
 
-  (matches, transpositions) = (counts.matches, counts.transpositions)
+  (matches, transpositions) = (counts.matches, counts.transpositions())
   if max(a_size, b_size) <= max_short_size {
     unmatched = (a_size - matches) * b_size + (b_size - matches) * a_size
     top = unmatched * matches + transpositions * a_size * b_size
+    proof is_in_range(scale, a_size, b_size, matches, transpositions)
     return Int(i128(scale) * top / (a_size * b_size * matches))
   }
 

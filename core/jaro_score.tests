@@ -6,7 +6,7 @@ import ../tests/plain
 type Bits = Int where 0 <= it <= 48
 
 fn expect_exact(matches: Size, transpositions: Size, a_size: Size, b_size: Size, prefix: Prefix) {
-  score = of(Counts { matches, transpositions }, a_size, b_size, prefix)
+  score = of(Counts { matches, out_of_order: 2 * transpositions }, a_size, b_size, prefix)
   expect score == plain.jaro_winkler_of(a_size, b_size, matches, transpositions, prefix)
   expect score <= upper_bound(matches, a_size, b_size, prefix)
 }
@@ -24,7 +24,7 @@ test "so is one at the threshold, or one count to either side" (seed: u32, bits:
 
   // With any unit, each of these has a Jaro score of exactly 0.7.
   (matches, swaps, a, b) = each((10, 4, 10, 20), (10, 1, 10, 50), (30, 7, 45, 45), (20, 0, 20, 200))
-  counts = Counts { matches: matches * unit, transpositions: swaps * unit }
+  counts = Counts { matches: matches * unit, out_of_order: 2 * swaps * unit }
   expect of(counts, a * unit, b * unit, 4) == 0.7
   for change in -1..=1 {
     expect_exact(matches * unit, swaps * unit, a * unit, b * unit + change, 4)
@@ -34,9 +34,9 @@ test "so is one at the threshold, or one count to either side" (seed: u32, bits:
 
 test "one item in the largest pair still counts" {
   size = Size.max_items()
-  expect of(Counts { matches: size, transpositions: 0 }, size, size, 4) == 1.0
-  expect of(Counts { matches: size, transpositions: 1 }, size, size, 4) < 1.0
-  expect of(Counts { matches: size - 1, transpositions: 0 }, size - 1, size, 4) < 1.0
+  expect of(Counts { matches: size, out_of_order: 0 }, size, size, 4) == 1.0
+  expect of(Counts { matches: size, out_of_order: 2 }, size, size, 4) < 1.0
+  expect of(Counts { matches: size - 1, out_of_order: 0 }, size - 1, size, 4) < 1.0
 }
 
 // A bound that's too high would lose no pair, but the cut-off would no longer stop early.
@@ -45,5 +45,5 @@ test "the upper bound is close to the best score" (seed: u32) {
   (a_size, b_size) = (rng.between(1, 1_000_003), rng.between(1, 1_000_003))
   matches = rng.between(1, min(a_size, b_size))
   expect upper_bound(matches, a_size, b_size, 0)
-    <= of(Counts { matches, transpositions: 0 }, a_size, b_size, 0) + 1e-9
+    <= of(Counts { matches, out_of_order: 0 }, a_size, b_size, 0) + 1e-9
 }

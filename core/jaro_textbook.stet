@@ -9,14 +9,12 @@ pub spec fn score<T: Equal>(a: [T], b: [T]) -> F64 {
 
 pub spec fn matches<T: Equal>(a: [T], b: [T]) -> Int { matching(a, b, a.size).in_a.size }
 
-// Half the matches that are out of order, rounded down.
-pub spec fn transpositions<T: Equal>(a: [T], b: [T]) -> Int {
-  out_of_order(a, b, matching(a, b, a.size), b.size) / 2
+pub spec fn out_of_order<T: Equal>(a: [T], b: [T]) -> Int {
+  out_of_order_in(a, b, matching(a, b, a.size), b.size)
 }
 
-pub spec fn is_in_order<T: Equal>(a: [T], b: [T]) -> Bool {
-  out_of_order(a, b, matching(a, b, a.size), b.size) == 0
-}
+// Half the matches that are out of order, rounded down.
+pub spec fn transpositions<T: Equal>(a: [T], b: [T]) -> Int { out_of_order(a, b) / 2 }
 
 // Where the common prefix ends, looking from `at` on, or 4 if it's longer.
 pub spec fn prefix<T: Equal>(a: [T], b: [T], at: Int) -> Int {
@@ -62,13 +60,13 @@ pub spec fn can_match<T: Equal>(a: [T], b: [T], is_taken: [Bool], i: Int, j: Int
 pub spec fn window(a_size: Int, b_size: Int) -> Int { max(max(a_size, b_size) / 2 - 1, 0) }
 
 // Lines up the matched items of a with those of b[..n], and counts the pairs that differ.
-pub spec fn out_of_order<T: Equal>(a: [T], b: [T], found: Matching, n: Int) -> Int {
+pub spec fn out_of_order_in<T: Equal>(a: [T], b: [T], found: Matching, n: Int) -> Int {
   claim result >= 0
 
   if n <= 0 or n > found.is_taken.size { return 0 }
   rank = found.is_taken[..n - 1].count(taken => taken)
   differs = found.is_taken[n - 1] and not same(a, b, found.in_a.get(rank) else -1, n - 1)
-  out_of_order(a, b, found, n - 1) + if differs { 1 } else { 0 }
+  out_of_order_in(a, b, found, n - 1) + if differs { 1 } else { 0 }
 }
 
 pub spec fn same<T: Equal>(a: [T], b: [T], i: Int, j: Int) -> Bool {

@@ -1,7 +1,7 @@
 // How many matches Jaro-Winkler can find.
 
 import ../core/jaro_score
-import ../core/jaro_textbook { matches, matching, out_of_order, transpositions, window }
+import ../core/jaro_textbook { matches, matching, out_of_order_in, transpositions, window }
 
 pub proof fn are_possible<T: Equal>(a: [T], b: [T]) {
   require max(a.size, b.size) <= Size.max_items()
@@ -29,7 +29,7 @@ pub proof fn only_matches_are_out_of_order<T: Equal>(a: [T], b: [T], at: Int, n:
   require found.is_taken[..at].count(taken => taken) == found.is_taken.count(taken => taken)
   decreases n
 
-  claim out_of_order(a, b, found, n) == out_of_order(a, b, found, at)
+  claim out_of_order_in(a, b, found, n) == out_of_order_in(a, b, found, at)
 
   if at < n { only_matches_are_out_of_order(a, b, at, n - 1) }
 }

@@ -2,7 +2,7 @@
 
 import ../core/jaro_score
 import ../core/jaro_textbook {
-  is_in_order, matches, matching, out_of_order, partner, prefix, same, score, transpositions,
+  matches, matching, out_of_order, out_of_order_in, partner, prefix, same, score, transpositions,
 }
 import ../core/measures { EditMeasure }
 import ../core/recurrence { distance }
@@ -59,7 +59,7 @@ pub proof fn of_jaro_winkler<T: Equal>(a: [T], b: [T]) {
 // Unlike the last lemma, this doesn't need `==` to be transitive.
 pub proof fn is_in_order_if_equal<T: Equal>(a: [T], b: [T]) {
   require max(a.size, b.size) <= Size.max_items()
-  claim if score(a, b) == 1.0 { is_in_order(a, b) == (a == b) }
+  claim if score(a, b) == 1.0 { (out_of_order(a, b) == 0) == (a == b) }
 
   jaro_score.is_one_only_if_perfect(
     a.size,
@@ -120,7 +120,7 @@ proof fn lines_up_in_place<T: Equal>(a: [T], b: [T], n: Int) {
   require every at in 0..b.size { found.in_a[at] == at and found.is_taken[at] }
   decreases n
 
-  claim out_of_order(a, b, found, n) == differences(a, b, n)
+  claim out_of_order_in(a, b, found, n) == differences(a, b, n)
 
   if n > 0 { lines_up_in_place(a, b, n - 1) }
 }

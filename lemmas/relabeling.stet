@@ -1,7 +1,7 @@
 // A measure only sees which items of one sequence equal which of the other. So it gives one answer
 // for any two pairs that agree on that, whatever their items are.
 
-import ../core/jaro_textbook { Matching, matching, out_of_order, prefix, score }
+import ../core/jaro_textbook { Matching, matching, out_of_order_in, prefix, score }
 import ../core/measures { EditMeasure }
 import ../core/recurrence { Grid, cell, distance, last_in_a, last_in_b }
 
@@ -60,7 +60,7 @@ proof fn keeps_matching<T: Equal, U: Equal>(a: [T], b: [T], c: [U], d: [U], n: I
 proof fn keeps_order<T: Equal, U: Equal>(a: [T], b: [T], c: [U], d: [U], found: Matching, n: Int) {
   require agree(a, b, c, d)
   decreases max(n, 0)
-  claim out_of_order(a, b, found, n) == out_of_order(c, d, found, n)
+  claim out_of_order_in(a, b, found, n) == out_of_order_in(c, d, found, n)
 
   if n > 0 { keeps_order(a, b, c, d, found, n - 1) }
 }
