@@ -13,6 +13,7 @@ import ./core/chains { Chains }
 import ./core/comparisons { Comparison }
 import ./core/costs { CheckedCosts, Total }
 import ./core/cut_off
+import ./core/defined_scores { defined_score }
 import ./core/diagonals
 import ./core/jaro
 import ./core/making { is_acceptable, is_made_from, makes_a_metric }
@@ -59,7 +60,7 @@ pub fn distance_within<T: Equal>(measure: EditMeasure, a: [T], b: [T], max_dista
 // Returns how alike `a` and `b` are, from 0 to 1, where only equal sequences get 1. For a measure
 // that counts edits, that's 1 - distance / the longer size.
 pub fn score<T: Equal>(measure: Measure, a: [T], b: [T]) -> F64 {
-  claim result == textbook_score(measure, a, b)
+  claim result == defined_score(measure, a, b)
   claim 0.0 <= result <= 1.0
   claim never panics
   claim terminates
@@ -72,7 +73,7 @@ pub fn score<T: Equal>(measure: Measure, a: [T], b: [T]) -> F64 {
 // Returns the score if it's at least `min_score`, and otherwise none. The higher the cut-off, the
 // sooner a distant pair is given up.
 pub fn score_at_least<T: Equal>(measure: Measure, a: [T], b: [T], min_score: F64) -> F64? {
-  spec expected = textbook_score(measure, a, b)
+  spec expected = defined_score(measure, a, b)
 
   claim if expected >= min_score { result == expected } else { result is none }
   claim never panics
@@ -83,20 +84,6 @@ pub fn score_at_least<T: Equal>(measure: Measure, a: [T], b: [T], min_score: F64
   needed = try cut_off.least_count(longer, min_score, unedited => share(unedited, longer))
   edits = try distance_within(measure, a, b, longer - needed)
   share(longer - edits, longer)
-}
-
-// The score as it's defined, for the claims above.
-spec fn textbook_score<T: Equal>(measure: Measure, a: [T], b: [T]) -> F64 {
-  require max(a.size, b.size) <= Size.max_items()
-  claim 0.0 <= result <= 1.0
-
-  if measure is :jaro_winkler { return jaro.defined_score(a, b) }
-  longer = max(a.size, b.size)
-  if longer == 0 {
-    1.0
-  } else {
-    F64(longer - recurrence.distance(measure, a, b)) / F64(longer)
-  }
 }
 
 // With this one division, 9 edits in 10 score exactly 0.1, which 1.0 - 0.9 isn't.
@@ -150,7 +137,7 @@ pub fn text_distance_within(measure: EditMeasure, a: Str, b: Str, max_distance: 
 
 // Returns the `score` of two texts' characters.
 pub fn text_score(measure: Measure, a: Str, b: Str) -> F64 {
-  claim result == textbook_score(measure, characters(a), characters(b))
+  claim result == defined_score(measure, characters(a), characters(b))
   claim 0.0 <= result <= 1.0
   claim never panics
   claim terminates
@@ -165,7 +152,7 @@ pub fn text_score(measure: Measure, a: Str, b: Str) -> F64 {
 
 // Returns the `text_score` if it's at least `min_score`, and otherwise none.
 pub fn text_score_at_least(measure: Measure, a: Str, b: Str, min_score: F64) -> F64? {
-  spec expected = textbook_score(measure, characters(a), characters(b))
+  spec expected = defined_score(measure, characters(a), characters(b))
 
   claim if expected >= min_score { result == expected } else { result is none }
   claim never panics
@@ -184,8 +171,8 @@ fn has_byte_characters(text: Str) -> Bool { text.bytes.all(byte => byte < 0x80 a
 
 proof fn bytes_score_the_same(measure: Measure, a: Str, b: Str) {
   require has_byte_characters(a), has_byte_characters(b)
-  claim textbook_score(measure, a.bytes, b.bytes)
-    == textbook_score(measure, characters(a), characters(b))
+  claim defined_score(measure, a.bytes, b.bytes)
+    == defined_score(measure, characters(a), characters(b))
 
   if measure is :jaro_winkler {
     relabeling.keeps_jaro_winkler(a.bytes, b.bytes, characters(a), characters(b))

@@ -3,6 +3,7 @@
 import ../lemmas/matchings
 import ../lemmas/perfect_score
 import ./cut_off
+import ./defined_scores { defined_jaro_winkler }
 import ./jaro_score { Counts, Prefix, max_prefix }
 import ./jaro_textbook as textbook
 import ./measures { just_below_one }
@@ -10,16 +11,9 @@ import ./measures { just_below_one }
 // The positions of a that are matched, in order, and whether each position of b is.
 data Matching { in_a: List<Size>, is_taken: List<Bool> }
 
-// The textbook's score, except that only equal sequences get 1.
-pub spec fn defined_score<T: Equal>(a: [T], b: [T]) -> F64 {
-  claim 0.0 <= result <= 1.0
-
-  if textbook.score(a, b) == 1.0 and a != b { 0.9999999999999999 } else { textbook.score(a, b) }
-}
-
 // Returns the score. With no matches needed, the count is never given up.
 pub fn score<T: Equal>(a: [T], b: [T]) -> F64 {
-  claim result == defined_score(a, b)
+  claim result == defined_jaro_winkler(a, b)
 
   proof perfect_score.is_in_order_if_equal(a, b)
 
@@ -29,7 +23,7 @@ pub fn score<T: Equal>(a: [T], b: [T]) -> F64 {
 
 // Returns the score if it's at least `min_score`.
 pub fn score_at_least<T: Equal>(a: [T], b: [T], min_score: F64) -> F64? {
-  spec expected = defined_score(a, b)
+  spec expected = defined_jaro_winkler(a, b)
 
   claim if expected >= min_score { result == expected } else { result is none }
 
