@@ -15,7 +15,7 @@ data Matching { in_a: List<Size>, is_taken: List<Bool> }
 pub fn score<T: Equal>(a: [T], b: [T]) -> F64 {
   claim result == defined_jaro_winkler(a, b)
 
-  proof perfect_score.is_in_order_if_equal(a, b)
+  proof perfect_score.when_textbook_gives_one(a, b)
 
   counts = count_matches(a, b, 0) else never
   score_of(counts, a.size, b.size, common_prefix(a, b))
@@ -43,7 +43,7 @@ pub fn score_at_least<T: Equal>(a: [T], b: [T], min_score: F64) -> F64? {
     jaro_score.upper_bound(most, a.size, b.size, prefix)
   })
 
-  proof perfect_score.is_in_order_if_equal(a, b)
+  proof perfect_score.when_textbook_gives_one(a, b)
   found = score_of(try count_matches(a, b, needed), a.size, b.size, prefix)
   if found >= min_score { found } else { none }
 }

@@ -34,6 +34,29 @@ pub proof fn of_jaro_winkler<T: Equal>(a: [T], b: [T]) {
   require max(a.size, b.size) <= Size.max_items()
   claim (score(a, b) == 1.0) == (a == b)
 
+  when_textbook_gives_one(a, b)
+  if a == b { items_match_themselves(a, b, a.size) }
+
+  // One item out of order wouldn't count as a transposition, but there's never just one.
+  if matches(a, b) == a.size == b.size {
+    if range_list(0, a.size).find_where(at => not same(a, b, at, at)) is some(at) {
+      matchings.one_partner_each(a, b, a.size)
+      same_items(a, b, a.size, a[at])
+      another_differs(a, b, at, a.size)
+    }
+  }
+}
+
+// The textbook gives 1 just if every item is matched, and at most one is out of order. Those out of
+// order are then the ones that differ. Unlike the last lemma, this holds whatever `==` does.
+pub proof fn when_textbook_gives_one<T: Equal>(a: [T], b: [T]) {
+  spec all_are_matched = matches(a, b) == a.size == b.size
+
+  require max(a.size, b.size) <= Size.max_items()
+
+  claim (score(a, b) == 1.0) == (all_are_matched and out_of_order(a, b) <= 1)
+  claim if all_are_matched { out_of_order(a, b) == differences(a, b, a.size) }
+
   matchings.are_possible(a, b)
   jaro_score.is_one_only_if_perfect(
     a.size,
@@ -42,33 +65,7 @@ pub proof fn of_jaro_winkler<T: Equal>(a: [T], b: [T]) {
     transpositions(a, b),
     prefix(a, b, 0),
   )
-  if a == b { items_match_themselves(a, b, a.size) }
-  if matches(a, b) == a.size == b.size {
-    all_match(a, b, a.size)
-    matchings.one_partner_each(a, b, a.size)
-    lines_up_in_place(a, b, a.size)
-
-    // One item out of order wouldn't count as a transposition, but there's never just one.
-    if range_list(0, a.size).find_where(at => not same(a, b, at, at)) is some(at) {
-      same_items(a, b, a.size, a[at])
-      another_differs(a, b, at, a.size)
-    }
-  }
-}
-
-// Unlike the last lemma, this doesn't need `==` to be transitive.
-pub proof fn is_in_order_if_equal<T: Equal>(a: [T], b: [T]) {
-  require max(a.size, b.size) <= Size.max_items()
-  claim if score(a, b) == 1.0 { (out_of_order(a, b) == 0) == (a == b) }
-
-  jaro_score.is_one_only_if_perfect(
-    a.size,
-    b.size,
-    matches(a, b),
-    transpositions(a, b),
-    prefix(a, b, 0),
-  )
-  if matches(a, b) == a.size == b.size {
+  if all_are_matched {
     all_match(a, b, a.size)
     matchings.one_partner_each(a, b, a.size)
     lines_up_in_place(a, b, a.size)
@@ -101,7 +98,7 @@ proof fn all_match<T: Equal>(a: [T], b: [T], n: Int) {
 }
 
 // How many of the first n positions hold different items.
-spec fn differences<T: Equal>(a: [T], b: [T], n: Int) -> Int {
+pub spec fn differences<T: Equal>(a: [T], b: [T], n: Int) -> Int {
   claim result >= 0
   claim (result == 0) == every at in 0..n { same(a, b, at, at) }
 
