@@ -21,6 +21,7 @@ import ./core/measures { just_below_one }
 import ./core/near_pairs { unpaired }
 import ./core/recurrence
 import ./core/refusals
+import ./core/shares { share }
 import ./core/weighted_recurrence { Weights }
 import ./lemmas/relabeling
 import ./lemmas/weighted_cells
@@ -84,11 +85,6 @@ pub fn score_at_least<T: Equal>(measure: Measure, a: [T], b: [T], min_score: F64
   needed = try cut_off.least_count(longer, min_score, unedited => share(unedited, longer))
   edits = try distance_within(measure, a, b, longer - needed)
   share(longer - edits, longer)
-}
-
-// With this one division, 9 edits in 10 score exactly 0.1, which 1.0 - 0.9 isn't.
-fn share(part: Int, whole: Int) -> F64 {
-  if whole == 0 { 1.0 } else { F64(part) / F64(whole) }
 }
 
 // Splits a text into the characters that a person sees (Unicode's extended grapheme clusters),

@@ -140,13 +140,13 @@ fn weighted_score_at_least<T: Equal>(given: Comparison<T>, min_score: F64) -> F6
 
   worst = given.costs.worst(given.a.size, given.b.size)
   prove expected == score_at_distance(given, exact)
-  prove expected <= share(worst - exact, worst) by { whole_share_is_one(worst) }
+  prove expected <= share(worst - exact, worst) by { shares.whole_is_one(worst) }
 
   // Saving more never gives a smaller share, so `needed` parts the shares in range from the rest.
-  proof share_never_falls(worst - exact, worst, worst)
+  proof shares.never_falls(worst - exact, worst, worst)
   needed = try cut_off.least_count(worst, min_score, saved => share(saved, worst))
-  proof share_never_falls(worst - exact, needed - 1, worst)
-  proof share_never_falls(needed, worst - exact, worst)
+  proof shares.never_falls(worst - exact, needed - 1, worst)
+  proof shares.never_falls(needed, worst - exact, worst)
   cost = try band.search(given, worst - needed)
 
   // A distance of 0 isn't enough for a `min_score` of 1.
@@ -160,9 +160,3 @@ fn score_at_distance<T: Equal>(given: Comparison<T>, cost: Total) -> F64 {
   worst = given.costs.worst(given.a.size, given.b.size)
   share(worst - cost, worst)
 }
-
-proof fn share_never_falls(less: Int, more: Int, whole: Int) {
-  claim if 0 <= less <= more <= whole <= 1 << 60 { share(less, whole) <= share(more, whole) }
-}
-
-proof fn whole_share_is_one(whole: Total) { claim share(whole, whole) == 1.0 }

@@ -6,6 +6,7 @@ import ../core/jaro_textbook {
 }
 import ../core/measures { EditMeasure }
 import ../core/recurrence { distance }
+import ../core/shares
 import ./basics
 import ./matchings
 
@@ -21,13 +22,8 @@ pub proof fn of_edits<T: Equal>(measure: EditMeasure, a: [T], b: [T]) {
 
   basics.zero_if_equal(measure, a, b)
   if longer > 0 {
-    only_the_whole_is_one(longer - distance(measure, a, b), longer)
+    shares.only_the_whole_is_one(longer - distance(measure, a, b), longer)
   }
-}
-
-proof fn only_the_whole_is_one(part: Int, whole: Int) {
-  require 0 <= part <= whole, 0 < whole <= Size.max_items()
-  claim (F64(part) / F64(whole) == 1.0) == (part == whole)
 }
 
 pub proof fn of_jaro_winkler<T: Equal>(a: [T], b: [T]) {

@@ -1,6 +1,7 @@
 // A weighted measure's label is true, only equal sequences score 1, and costs of 1 change nothing.
 
 import ../core/recurrence
+import ../core/shares
 import ../core/weighted_edits { base_of }
 import ../core/weighted_recurrence {
   Grid, Weights, cell, distance, grid_of, replacing, same, score, worst,
@@ -72,12 +73,9 @@ pub proof fn perfect_if_equal<T: Equal>(weights: Weights<T>, a: [T], b: [T]) {
   most = worst(weights.costs, a.size, b.size)
   zero_if_free(weights, a, b)
   weighted_cells.at_most_worst(grid_of(weights, a, b), a.size, b.size)
-  if most > 0 { only_the_whole_is_one(most - distance(weights, a, b), most) }
-}
-
-proof fn only_the_whole_is_one(part: Int, whole: Int) {
-  require 0 <= part <= whole, 0 < whole <= 1000 << 40
-  claim (F64(part) / F64(whole) == 1.0) == (part == whole)
+  if most > 0 {
+    shares.only_the_whole_is_one(most - distance(weights, a, b), most)
+  }
 }
 
 // The formula for the worst is the distance between sequences with nothing shared or near.
