@@ -11,20 +11,20 @@ import unicode
 import ./core/band
 import ./core/chains { Chains }
 import ./core/comparisons { Comparison }
-import ./core/costs { CheckedCosts, Total }
+import ./core/costs { CheckedCosts }
 import ./core/cut_off
 import ./core/defined_scores { defined_score }
 import ./core/diagonals
 import ./core/jaro
 import ./core/making { is_acceptable, is_made_from, makes_a_metric }
-import ./core/measures { just_below_one }
+import ./core/measures
 import ./core/near_pairs { unpaired }
 import ./core/recurrence
 import ./core/refusals
 import ./core/shares { share }
 import ./core/weighted_recurrence { Weights }
+import ./core/weighted_scoring
 import ./lemmas/relabeling
-import ./lemmas/weighted_cells
 
 // One of `:levenshtein`, `:restricted_damerau`, `:damerau` and `:jaro_winkler`. `measure.is_metric`
 // says whether its `distance` is a metric. It says nothing of scores.

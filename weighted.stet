@@ -50,7 +50,7 @@ pub fn WeightedMeasure.distance(self, a: [T], b: [T]) -> Int {
   claim never panics
   claim terminates
 
-  weighted_distance(@comparison(a, b))
+  weighted_scoring.distance(@comparison(a, b))
 }
 
 // Returns the distance if it's at most `max_distance`, which is a cost, and otherwise none.
@@ -73,7 +73,7 @@ pub fn WeightedMeasure.score(self, a: [T], b: [T]) -> F64 {
   claim never panics
   claim terminates
 
-  weighted_score(@comparison(a, b))
+  weighted_scoring.score(@comparison(a, b))
 }
 
 // Returns the score if it's at least `min_score`, and otherwise none.
@@ -84,7 +84,7 @@ pub fn WeightedMeasure.score_at_least(self, a: [T], b: [T], min_score: F64) -> F
   claim never panics
   claim terminates
 
-  weighted_score_at_least(@comparison(a, b), min_score)
+  weighted_scoring.score_at_least(@comparison(a, b), min_score)
 }
 
 internal spec fn WeightedMeasure.weights(self) -> Weights<T> {
@@ -110,53 +110,4 @@ fn WeightedMeasure.numbers(self, items: [T]) -> List<Int> {
   claim result == weighted_recurrence.numbers(@weights().paired, items)
 
   items.map(item => @paired.find(item) else unpaired)
-}
-
-// The measures for lists and for texts share the rest.
-
-fn weighted_distance<T: Equal>(given: Comparison<T>) -> Total {
-  claim result == weighted_recurrence.cell(given.grid(), given.a.size, given.b.size)
-
-  proof weighted_cells.at_most_worst(given.grid(), given.a.size, given.b.size)
-
-  // The worst always works, so the search is only for something better.
-  worst = given.costs.worst(given.a.size, given.b.size)
-  band.search(given, worst - 1) else worst
-}
-
-fn weighted_score<T: Equal>(given: Comparison<T>) -> F64 {
-  claim result == weighted_recurrence.score_in(given.grid())
-
-  score_at_distance(given, weighted_distance(given))
-}
-
-fn weighted_score_at_least<T: Equal>(given: Comparison<T>, min_score: F64) -> F64? {
-  spec expected = weighted_recurrence.score_in(given.grid())
-  spec exact = weighted_recurrence.cell(given.grid(), given.a.size, given.b.size)
-
-  claim if expected >= min_score { result == expected } else { result is none }
-
-  proof weighted_cells.at_most_worst(given.grid(), given.a.size, given.b.size)
-
-  worst = given.costs.worst(given.a.size, given.b.size)
-  prove expected == score_at_distance(given, exact)
-  prove expected <= share(worst - exact, worst) by { shares.whole_is_one(worst) }
-
-  // Saving more never gives a smaller share, so `needed` parts the shares in range from the rest.
-  proof shares.never_falls(worst - exact, worst, worst)
-  needed = try cut_off.least_count(worst, min_score, saved => share(saved, worst))
-  proof shares.never_falls(worst - exact, needed - 1, worst)
-  proof shares.never_falls(needed, worst - exact, worst)
-  cost = try band.search(given, worst - needed)
-
-  // A distance of 0 isn't enough for a `min_score` of 1.
-  found = score_at_distance(given, cost)
-  if found >= min_score { found } else { none }
-}
-
-fn score_at_distance<T: Equal>(given: Comparison<T>, cost: Total) -> F64 {
-  // Free pairs can put unequal sequences at distance 0, but only equal ones may score 1.
-  if cost == 0 and given.a != given.b { return just_below_one }
-  worst = given.costs.worst(given.a.size, given.b.size)
-  share(worst - cost, worst)
 }

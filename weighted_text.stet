@@ -46,7 +46,7 @@ pub fn WeightedTextMeasure.distance(self, a: Str, b: Str) -> Int {
   claim never panics
   claim terminates
 
-  weighted_distance(@comparison(characters(a), characters(b)))
+  weighted_scoring.distance(@comparison(characters(a), characters(b)))
 }
 
 // Returns the distance if it's at most `max_distance`, which is a cost, and otherwise none.
@@ -67,7 +67,7 @@ pub fn WeightedTextMeasure.score(self, a: Str, b: Str) -> F64 {
   claim never panics
   claim terminates
 
-  weighted_score(@comparison(characters(a), characters(b)))
+  weighted_scoring.score(@comparison(characters(a), characters(b)))
 }
 
 // Returns the score if it's at least `min_score`, and otherwise none.
@@ -78,7 +78,7 @@ pub fn WeightedTextMeasure.score_at_least(self, a: Str, b: Str, min_score: F64) 
   claim never panics
   claim terminates
 
-  weighted_score_at_least(@comparison(characters(a), characters(b)), min_score)
+  weighted_scoring.score_at_least(@comparison(characters(a), characters(b)), min_score)
 }
 
 internal spec fn WeightedTextMeasure.weights(self) -> Weights<Str> {
