@@ -11,14 +11,15 @@ import unicode
 import ./core/band
 import ./core/chains { Chains }
 import ./core/comparisons { Comparison }
-import ./core/costs { CheckedCosts }
+import ./core/costs
 import ./core/cut_off
 import ./core/defined_scores { defined_score }
 import ./core/diagonals
 import ./core/jaro
 import ./core/making { is_acceptable, is_made_from, makes_a_metric }
 import ./core/measures
-import ./core/near_pairs { unpaired }
+import ./core/near_pairs
+import ./core/prices { Prices }
 import ./core/recurrence
 import ./core/refusals
 import ./core/shares { share }

@@ -1,4 +1,4 @@
-// Measures whose edits have costs.
+// The types that describe costs, and the weighted measure for lists.
 
 part of similarity
 
@@ -18,7 +18,7 @@ pub type Refusal = refusals.Refusal
 pub type EditKind = refusals.EditKind
 
 // A measure for lists, whose edits have costs. Make it once, and use it for many comparisons.
-pub type WeightedMeasure<T: Equal> { costs: CheckedCosts, paired: List<T>, chains: Chains }
+pub type WeightedMeasure<T: Equal> { prices: Prices, paired: List<T> }
 
 // Fails if a cost is out of range, an item is paired with itself, a pair is given two costs, or the
 // pairs have more than 10,000 different items.
@@ -30,17 +30,19 @@ pub fn WeightedMeasure.new<T: Equal + Copy>(
   claim if succeeds { is_made_from(result.weights(), edit_costs, pairs) }
   claim if succeeds { result.is_metric() == makes_a_metric(edit_costs, pairs) }
   claim if fails :too_many_items(at) { near_pairs.goes_over_the_limit(pairs, at) }
-  claim if succeeds { near_pairs.has_no_repeats(result.paired) }
   claim never panics
   claim terminates
 
+  // The measure for texts relies on this, so that each item keeps its position when put in a Set.
+  claim if succeeds { near_pairs.has_no_repeats(result.paired) }
+
   checked = costs.check(edit_costs)
   (paired, links) = near_pairs.link(pairs, checked.replace)
-  WeightedMeasure { costs: checked, chains: Chains.new(links), paired }
+  WeightedMeasure { prices: Prices { costs: checked, chains: Chains.new(links) }, paired }
 }
 
 // Whether `distance` is a metric, which it never is with a free pair. It says nothing of scores.
-pub fn WeightedMeasure.is_metric(self) -> Bool { @costs.is_metric() and not @chains.has_free_link }
+pub fn WeightedMeasure.is_metric(self) -> Bool { @prices.is_metric() }
 
 // Returns the least total cost of the base's edits that turn `a` into `b`. Replacing one item by
 // another costs the cheapest chain of near pairs between them, or the ordinary cost if that's less.
@@ -88,26 +90,11 @@ pub fn WeightedMeasure.score_at_least(self, a: [T], b: [T], min_score: F64) -> F
 }
 
 internal spec fn WeightedMeasure.weights(self) -> Weights<T> {
-  Weights { costs: @costs, paired: @paired, chains: @chains }
+  Weights { costs: @prices.costs, paired: @paired, chains: @prices.chains }
 }
 
 fn WeightedMeasure.comparison(self, a: [T], b: [T]) -> Comparison<T> {
   claim identical(result.grid(), weighted_recurrence.grid_of(@weights(), a, b))
 
-  Comparison {
-    costs: @costs,
-    chains: @chains,
-    a,
-    b,
-    a_numbers: @numbers(a),
-    b_numbers: @numbers(b),
-  }
-}
-
-fn WeightedMeasure.numbers(self, items: [T]) -> List<Int> {
-  // With the size claimed apart, a user's release needn't prove anything about its own items.
-  claim result.size == items.size
-  claim result == weighted_recurrence.numbers(@weights().paired, items)
-
-  items.map(item => @paired.find(item) else unpaired)
+  @prices.comparison(a, b, item => @paired.find(item))
 }

@@ -1,10 +1,10 @@
-// Weighted measures for texts.
+// The weighted measure for texts.
 
 part of similarity
 
 // A `WeightedMeasure` whose items are a text's `characters`. Unlike other items, those can be
 // hashed, so a call takes no longer however many are `paired`.
-pub type WeightedTextMeasure { costs: CheckedCosts, paired: Set<Text>, chains: Chains }
+pub type WeightedTextMeasure { prices: Prices, paired: Set<Text> }
 
 // Fails where `WeightedMeasure.new` would, or if a side of a pair isn't exactly one character.
 pub fn WeightedTextMeasure.new(edit_costs: Costs, pairs: [NearPair<Text>]) -> WeightedTextMeasure
@@ -32,13 +32,11 @@ pub fn WeightedTextMeasure.new(edit_costs: Costs, pairs: [NearPair<Text>]) -> We
     keeps_number(paired.keys(), pair.0) and keeps_number(paired.keys(), pair.1)
   }
 
-  WeightedTextMeasure { costs: measure.costs, paired, chains: take measure.chains }
+  WeightedTextMeasure { prices: take measure.prices, paired }
 }
 
 // Whether `distance` is a metric, which it never is with a free pair. It says nothing of scores.
-pub fn WeightedTextMeasure.is_metric(self) -> Bool {
-  @costs.is_metric() and not @chains.has_free_link
-}
+pub fn WeightedTextMeasure.is_metric(self) -> Bool { @prices.is_metric() }
 
 // Returns the least total cost of the base's edits that turn a's characters into b's.
 pub fn WeightedTextMeasure.distance(self, a: Str, b: Str) -> Int {
@@ -82,27 +80,17 @@ pub fn WeightedTextMeasure.score_at_least(self, a: Str, b: Str, min_score: F64) 
 }
 
 internal spec fn WeightedTextMeasure.weights(self) -> Weights<Str> {
-  Weights { costs: @costs, paired: @paired.keys().map(item => item[..]), chains: @chains }
+  Weights {
+    costs: @prices.costs,
+    paired: @paired.keys().map(item => item[..]),
+    chains: @prices.chains,
+  }
 }
 
 fn WeightedTextMeasure.comparison(self, a: [Str], b: [Str]) -> Comparison<Str> {
   claim identical(result.grid(), weighted_recurrence.grid_of(@weights(), a, b))
 
-  Comparison {
-    costs: @costs,
-    chains: @chains,
-    a,
-    b,
-    a_numbers: @numbers(a),
-    b_numbers: @numbers(b),
-  }
-}
-
-fn WeightedTextMeasure.numbers(self, items: [Str]) -> List<Int> {
-  claim result.size == items.size
-  claim result == weighted_recurrence.numbers(@weights().paired, items)
-
-  items.map(item => @paired.position(item) else unpaired)
+  @prices.comparison(a, b, item => @paired.position(item))
 }
 
 // This is only for claims, which compare a pair's sides with a text's borrowed characters.
@@ -110,6 +98,8 @@ internal fn borrowed(pairs: [NearPair<Text>]) -> List<NearPair<Str>> {
   pairs.map(pair => (pair.0[..], pair.1[..], pair.2))
 }
 
+// The pairs were numbered as Texts, but `weights` has Strs, as a text's characters are. This says
+// that an item has the same number either way, so the table of chains is right for both.
 spec fn keeps_number(paired: [Text], item: Text) -> Bool {
   near_pairs.number<Str>(paired.map(other => other[..]), item) == near_pairs.number(paired, item)
 }
