@@ -179,4 +179,4 @@ These are proved for lists of Ints alone, and not for texts:
 - That Jaro-Winkler gives the same score with its sequences exchanged.
 - That restricted Damerau and Jaro-Winkler break the triangle inequality, by an example of each.
 - Running time, and that a cut-off stops early, on lists and texts of a million items (test/large.stet).
-- That a program can be released whatever its items are, with the one exception under [Calls](#calls). test/release.sh releases a few kinds, and test/generic_guards.sh checks that a release needs no proof about the items. The scripts in slow/, which are run by hand, release more kinds with nothing cached.
+- That a program can be released whatever its items are, with the one exception under [Calls](#calls). test/release.sh releases a few kinds, and test/generic_guards.sh checks that a release needs no proof about the items. slow/item_types.sh, which is run by hand, releases more kinds with nothing cached.

@@ -1,28 +1,34 @@
 #!/bin/sh
-# Releases a program for each kind of item that `==` can compare, which test/ only samples. Each
-# must be released with nothing cached, and give the same answers. It takes some minutes, so run it
-# by hand from the package's top, after any change to generic code or its proofs.
-set -e
-package=$PWD
-program=$(mktemp -d)
-trap 'rm -rf "$program"' EXIT
-cd "$program"
-mkdir src
-cp "$package/package.stet" .
-stet add "$package" local/similarity > /dev/null 2>&1
+# Releases a program for each kind of item that `==` can compare, which test/ only samples, and
+# checks its answers. It takes some minutes, so run it by hand from the package's top.
+. test/user_project.sh
 
-expected="0.5 0
+status=0
+
+# Takes a name and the expected output, and reads a program. Nothing is cached, since a proof that's
+# left over from another release can let one pass that would fail on a user's machine.
+check_release() {
+  enter_project
+  if stet release --fresh > log 2>&1 && test "$(out/main)" = "$2"; then
+    echo "passed: $1"
+  else
+    echo "FAILED: $1"
+    cat log
+    status=1
+  fi
+}
+
+every_answer="0.5 0
 0.75 0.75
 0.75 0.75
 0.9166666666666666 0.9166666666666666
 1 true
 4 true 0.9 0.9"
-status=0
 must="must not panic"
 
 # Takes the items' type, two items that differ, and any declarations that they need.
 check() {
-  cat > src/main.stet <<END
+  check_release "$1" "$every_answer" <<END
 $must
 
 import local/similarity { Costs, Measure, WeightedMeasure }
@@ -47,14 +53,6 @@ fn main() {
   Console.print("{weighted.distance(a, b)} {is_costly} {weighted.score(a, b)} {cut}")
 }
 END
-  rm -rf proofs
-  if stet release --fresh > log 2>&1 && test "$(out/main)" = "$expected"; then
-    echo "passed: $1"
-  else
-    echo "FAILED: $1"
-    tail -n 1 log
-    status=1
-  fi
 }
 
 check 'Int' '1' '2'
@@ -90,5 +88,29 @@ check 'Tree' ':leaf(1.0)' ':node([:leaf(1.0)])' 'type Tree = leaf(F64) | node(Li
 must=""
 check 'Beat' 'Beat { at: 1 }' 'Beat { at: 9 }' 'type Beat { at: Int }
 Beat is Equal { fn equals(self, other: Beat) -> Bool { (@at - other.at).abs() < 2 } }'
+
+# A program that makes just one call has failed where one that makes them all passed. This takes the
+# test for two notes being equal, a call on the pitches [1, 5] and [5, 1], and its answer.
+check_one_call() {
+  check_release "$2" "$3" <<END
+import local/similarity
+
+type Note { pitch: Int }
+
+Note is Equal {
+  fn equals(self, other: Note) -> Bool { $1 }
+}
+
+fn main() {
+  a: List<Note> = [Note { pitch: 1 }, Note { pitch: 5 }]
+  b: List<Note> = [Note { pitch: 5 }, Note { pitch: 1 }]
+  Console.print("{similarity.$2}")
+}
+END
+}
+
+check_one_call '(@pitch - other.pitch).abs() <= 1' 'score(:jaro_winkler, a, b)' 0
+check_one_call '(@pitch - other.pitch) % 12 == 0' 'score(:levenshtein, a, b)' 0
+check_one_call '@pitch.abs() == other.pitch.abs()' 'score_at_least(:damerau, a, b, 0.5) else -1.0' 0.5
 
 exit $status

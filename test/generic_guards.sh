@@ -3,14 +3,9 @@
 # that takes the package's claims, it has to prove those too, and for some items it can't. So each
 # such guard has to be one that a plain check rules out. This tries every call on several kinds of
 # item, and fails if a guard is left in any file that has a type parameter.
-set -e
-package=$PWD
-program=$(mktemp -d)
-trap 'rm -rf "$program"' EXIT
-cd "$program"
-mkdir src
-cp "$package/package.stet" .
-cat > src/main.stet <<'EOF'
+. test/user_project.sh
+
+enter_project <<'EOF'
 must not panic  // This has the check list the package's guards too.
 
 import local/similarity { Costs, Measure, WeightedMeasure }
@@ -62,7 +57,6 @@ fn main() {
   make_every_call(1, 5)
 }
 EOF
-stet add "$package" local/similarity
 stet check -v > log 2>&1 || { cat log; exit 1; }
 
 # The table of chains has guards that aren't generic, so a list without those is the wrong list.

@@ -1,14 +1,9 @@
 #!/bin/sh
 # Releases a small program that uses the package. A user's release checks the package's generic code
 # again for its own items, so it can fail where the package's own checks pass.
-set -e
-package=$PWD
-program=$(mktemp -d)
-trap 'rm -rf "$program"' EXIT
-cd "$program"
-mkdir src
-cp "$package/package.stet" .
-cat > src/main.stet <<'END'
+. test/user_project.sh
+
+enter_project <<'END'
 must not panic
 
 import local/similarity { Costs, WeightedMeasure, WeightedTextMeasure }
@@ -39,7 +34,6 @@ fn main() {
   Console.print("{WeightedTextMeasure.new(costs, [("a", "s", 6)]).distance("cst", "cat")}")
 }
 END
-stet add "$package" local/similarity
 stet release
 test "$(out/main)" = "1
 1
