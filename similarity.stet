@@ -2,7 +2,7 @@
 
 pub module
 
-// A user's release would have to show that a `panic` here is never reached for its own items.
+// Read "Releases" in AGENTS.md before you change generic code, here or in core/.
 must not panic
 
 part weighted, weighted_text

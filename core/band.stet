@@ -18,8 +18,8 @@ import ./comparisons { Comparison }
 import ./costs { CheckedCosts, Total }
 import ./weighted_recurrence { Grid, cell, resizing }
 
-// A diagonal is numbered by its column minus its row. As in the diagonal search, the bounds in this
-// file rest on sizes alone, so that a user's release can show them for any items.
+// A diagonal is numbered by its column minus its row.
+// For releases (AGENTS.md), the bounds in this file rest on sizes alone.
 type Diagonal = Int where -(1 << 61) <= it <= 1 << 61
 
 // The diagonals that a route can still visit if it costs at most `limit`.

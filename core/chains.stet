@@ -12,8 +12,8 @@ pub type Chains {
   claim @rows.size <= max_paired
   claim @has_free_link == any_is_free(@links)
 
-// Fails if two links disagree. The table's size comes from the links and not from the caller, since
-// a user's release would have to show for its own items that they fit.
+// Fails if two links disagree.
+// For releases (AGENTS.md), the table's size comes from the links and not from the caller.
 pub fn Chains.new(links: [Link]) -> Chains fails Refusal {
   claim succeeds == agree(links)
   claim if succeeds { just_fits(links, result.rows.size) and result.links == links }

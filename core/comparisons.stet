@@ -42,7 +42,7 @@ pub fn Comparison.pairing<T: Equal>(self, i: Size, j: Size) -> u16 {
 pub fn Comparison.ends_in_swap<T: Equal>(self, i: Size, j: Size) -> Bool {
   require i <= @a.size, j <= @b.size
 
-  // A caller's index needs this, even where the prover can't read the items' `==`.
+  // For releases (AGENTS.md), this keeps a caller's index in range.
   claim if result { i >= 2 and j >= 2 }
 
   i >= 2 and j >= 2 and @a[i - 2] == @b[j - 1] and @a[i - 1] == @b[j - 2]

@@ -11,9 +11,7 @@ import ../lemmas/cells
 import ./measures { EditMeasure }
 import ./recurrence { Grid, cell, last_in_a, last_in_b, same }
 
-// These ranges are far wider than any table. A user's release has to show that no sum overflows for
-// its own items, so the bounds in this file rest on sizes alone, and not on what the items are. It
-// would have to prove a `proved require` too, which is why there's none.
+// For releases (AGENTS.md), these ranges are far wider than any table, and rest on sizes alone.
 const max_row = 1 << 60
 type Row = Int where -1 <= it <= max_row
 type Diagonal = Int where -(1 << 60) <= it <= 1 << 60
@@ -118,8 +116,8 @@ inline fn advance<T: Equal>(
 
   claim if is_next_round { is_reach(grid, edits, diagonal, result) }
 
-  // The claims show that no row gets near `max_row`. Without the `min`, each user's release would
-  // have to prove that again for its own items. Only rows past the end of `a` pay for it.
+  // For releases (AGENTS.md), a row is capped at `max_row`, though the claims show that none gets
+  // near it. Only rows past the end of `a` pay for the `min`.
   start = first_row(left, own, above)
   row = if start < a.size { slide(a, b, start, diagonal) } else { min(start, max_row) }
   proof if is_next_round {

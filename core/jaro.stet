@@ -11,6 +11,11 @@ import ./measures { just_below_one }
 // The positions of a that are matched, in order, and whether each position of b is.
 data Matching { in_a: List<Size>, is_taken: List<Bool> }
 
+// For releases (AGENTS.md), this has all that the guards need to know of a matching.
+fn Matching.fits(self, a_size: Size, b_size: Size) -> Bool {
+  @in_a.size <= min(a_size, b_size) and @in_a.all(at => at < a_size) and @is_taken.size == b_size
+}
+
 // Returns the score. With no matches needed, the count is never given up.
 pub fn score<T: Equal>(a: [T], b: [T]) -> F64 {
   claim result == defined_jaro_winkler(a, b)
@@ -67,7 +72,7 @@ fn common_prefix<T: Equal>(a: [T], b: [T]) -> Size {
 
 // Returns none if it finds early that there are fewer than `needed` matches.
 fn count_matches<T: Equal>(a: [T], b: [T], needed: Size) -> Counts? {
-  // The callers' guards need only these two, which hold whatever the items' `==` does.
+  // For releases (AGENTS.md), these two are all that the callers' guards need.
   claim if needed == 0 { result is not none }
   claim if result is some(counts) { counts.fit(a.size, b.size) }
 
@@ -153,7 +158,7 @@ fn count_out_of_order<T: Equal>(a: [T], b: [T], found: Matching) -> Size {
       out_of_order == textbook.out_of_order_in(a, b, textbook.matching(a, b, a.size), at)
     }
 
-    // Stopping after the last match also keeps `next` in range without a proof about the items.
+    // For releases (AGENTS.md), this test is what keeps `next` in range.
     if next == found.in_a.size {
       proof if is_textbooks(a, b, found) {
         matchings.only_matches_are_out_of_order(a, b, at, b.size)
@@ -169,10 +174,6 @@ fn count_out_of_order<T: Equal>(a: [T], b: [T], found: Matching) -> Size {
   }
 
   out_of_order
-}
-
-fn Matching.fits(self, a_size: Size, b_size: Size) -> Bool {
-  @in_a.size <= min(a_size, b_size) and @in_a.all(at => at < a_size) and @is_taken.size == b_size
 }
 
 spec fn is_textbooks<T: Equal>(a: [T], b: [T], found: Matching) -> Bool {

@@ -32,8 +32,8 @@ pub data Counts { matches: Size, out_of_order: Size }
 // A transposition is two matches that are out of order. An odd one over isn't counted.
 fn Counts.transpositions(self) -> Size { @out_of_order / 2 }
 
-// Whether two sequences of these sizes could have these counts. This is a plain `require` below,
-// since a user's release would have to prove a `proved` one again for its own type of item.
+// Whether two sequences of these sizes could have these counts.
+// For releases (AGENTS.md), this is a plain `require` below, and not a `proved` one.
 pub fn Counts.fit(self, a_size: Size, b_size: Size) -> Bool {
   @out_of_order <= @matches <= min(a_size, b_size) and max(a_size, b_size) <= Size.max_items()
 }

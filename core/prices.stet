@@ -24,7 +24,7 @@ pub fn Prices.comparison<T>(self, a: [T], b: [T], look_up: pure fn(T) -> Size?) 
 }
 
 fn numbers<T>(items: [T], look_up: pure fn(T) -> Size?) -> List<Int> {
-  // With the size claimed apart, a user's release needn't prove anything about its own items.
+  // For releases (AGENTS.md), the size is claimed apart.
   claim result.size == items.size
   claim every at in 0..items.size { result[at] == (look_up(items[at]) else unpaired) }
 

@@ -1,6 +1,6 @@
 #!/bin/sh
 # Releases a program for each kind of item that `==` can compare, which test/ only samples, and
-# checks its answers. It takes some minutes, so run it by hand from the package's top.
+# checks its answers. "Releases" in AGENTS.md says why, and when to run it.
 . test/user_project.sh
 
 status=0

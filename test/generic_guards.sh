@@ -1,8 +1,6 @@
 #!/bin/sh
-# A user's release has to show again, for its own items, that no guard in generic code can fail. If
-# that takes the package's claims, it has to prove those too, and for some items it can't. So each
-# such guard has to be one that a plain check rules out. This tries every call on several kinds of
-# item, and fails if a guard is left in any file that has a type parameter.
+# Checks a user's program that makes every call on several kinds of item, and fails if a guard is
+# left in any file that has a type parameter. "Releases" in AGENTS.md says why.
 . test/user_project.sh
 
 enter_project <<'EOF'

@@ -1,6 +1,5 @@
 #!/bin/sh
-# Releases a small program that uses the package. A user's release checks the package's generic code
-# again for its own items, so it can fail where the package's own checks pass.
+# Releases a small program that uses the package. "Releases" in AGENTS.md says why.
 . test/user_project.sh
 
 enter_project <<'END'
