@@ -1,4 +1,5 @@
 import similarity { EditMeasure, distance, distance_within }
+import ./cut_offs
 import ./plain
 import ./samples { Likeness, Word, all_words, edit_measures }
 
@@ -33,25 +34,23 @@ test "a cut-off includes its own value, and may be any number" {
   expect distance_within(measure, a, a, -1) is none
 }
 
-fn expect_plain_answers<T: Equal>(measure: EditMeasure, a: [T], b: [T]) {
+fn expect_plain_distance<T: Equal>(measure: EditMeasure, a: [T], b: [T]) {
   expected = plain.distance(measure, a, b)
   expect distance(measure, a, b) == expected
-  for limit in -1..=max(a.size, b.size) + 1 {
-    found = distance_within(measure, a, b, limit)
-    if expected <= limit { expect found == expected } else { expect found is none }
-  }
+  every_limit = List.filled_by(max(a.size, b.size) + 3, at => at - 1)
+  cut_offs.expect_distance(expected, limit => distance_within(measure, a, b, limit), every_limit)
 }
 
 test "all short pairs get the textbook's answer, at every cut-off" {
   measure = each(edit_measures)
   words = all_words("abc", 4)
   for a in words {
-    for b in words { expect_plain_answers(measure, a, b) }
+    for b in words { expect_plain_distance(measure, a, b) }
   }
 }
 
 test "so do longer pairs" (measure: EditMeasure, a: Word, b: Word) {
-  expect_plain_answers(measure, a, b)
+  expect_plain_distance(measure, a, b)
 }
 
 test "so do pairs of thousands of items, at the cut-offs around their distance" {
@@ -60,6 +59,5 @@ test "so do pairs of thousands of items, at the cut-offs around their distance" 
   (a, b) = samples.long_pair(each(Likeness.all))
   expected = plain.distance(measure, a, b)
   expect distance(measure, a, b) == expected
-  expect distance_within(measure, a, b, expected) == expected
-  expect distance_within(measure, a, b, expected - 1) is none
+  cut_offs.expect_distance(expected, limit => distance_within(measure, a, b, limit))
 }

@@ -1,6 +1,7 @@
 // Near pairs that cost 0.
 
 import similarity { Costs, NearPair, WeightedMeasure, WeightedTextMeasure }
+import ./cut_offs
 import ./samples { Word, levenshtein, varied_costs, with_swaps }
 
 fn with_free_capitals(costs: Costs) -> WeightedTextMeasure {
@@ -14,10 +15,10 @@ fn with_free_capitals(costs: Costs) -> WeightedTextMeasure {
 
 test "free capitals add nothing to a distance" {
   measure = with_free_capitals(levenshtein(10, 10, 10))
-  expect measure.distance("ACCOMODATION", "accommodation") == 10
-  expect measure.score("ACCOMODATION", "accommodation") == 12.0 / 13.0
-  expect measure.distance_within("ACCOMODATION", "accommodation", 10) == 10
-  expect measure.distance_within("ACCOMODATION", "accommodation", 9) is none
+  (a, b) = ("ACCOMODATION", "accommodation")
+  expect measure.distance(a, b) == 10
+  expect measure.score(a, b) == 12.0 / 13.0
+  cut_offs.expect_distance(10, limit => measure.distance_within(a, b, limit))
 }
 
 fn spelled(word: Word) -> Text { word.map(letter => ["a", "A", "b", "B"][letter]).join("") }
@@ -81,8 +82,7 @@ test "a chain of free pairs is free" {
 test "a free pair puts unequal texts at distance 0, so its measure is no metric" {
   measure = with_free_capitals(each(varied_costs + [levenshtein(1, 1, 1)]))
   expect measure.distance("CAT", "cat") == 0
-  expect measure.distance_within("CAT", "cat", 0) == 0
-  expect measure.distance_within("CAT", "cat", -1) is none
+  cut_offs.expect_distance(0, limit => measure.distance_within("CAT", "cat", limit))
   expect not measure.is_metric()
 }
 
@@ -90,8 +90,8 @@ test "only equal texts score 1, and others at distance 0 score just below it" {
   measure = with_free_capitals(each(varied_costs))
   just_below_one = (1.0).nextafter(0.0)
   expect measure.score("CAT", "cat") == just_below_one
-  expect measure.score_at_least("CAT", "cat", each(0.0, 0.99, just_below_one)) == just_below_one
-  expect measure.score_at_least("CAT", "cat", 1.0) is none
+  lower = [0.0, 0.99]
+  cut_offs.expect_score(just_below_one, limit => measure.score_at_least("CAT", "cat", limit), lower)
   expect measure.score_at_least("Cat", "Cat", 1.0) == 1.0
   expect measure.score("", "") == 1.0
 }

@@ -3,6 +3,7 @@
 import similarity {
   EditMeasure, Measure, NearPair, WeightedMeasure, distance, distance_within, score, score_at_least,
 }
+import ./cut_offs
 import ./plain
 import ./samples { Letter, Word }
 
@@ -13,32 +14,29 @@ Note is Equal {
   fn equals(self, other: Note) -> Bool { (@pitch - other.pitch).abs() <= 1 }
 }
 
-fn notes(pitches: [Letter]) -> List<Note> { pitches.map(pitch => Note { pitch }) }
-
-fn pitched(pitches: [Int]) -> List<Note> { pitches.map(pitch => Note { pitch }) }
+fn notes(pitches: [Int]) -> List<Note> { pitches.map(pitch => Note { pitch }) }
 
 fn floats(letters: [Letter]) -> List<F64> {
   letters.map(letter => [0.0, -0.0, 1.0, 0.0 / 0.0][letter])
 }
 
-fn expect_plain_answers<T: Equal>(measure: Measure, a: [T], b: [T]) {
+fn expect_plain_distance_or_score<T: Equal>(measure: Measure, a: [T], b: [T]) {
   if EditMeasure.of(measure) is some(by_edits) {
     expected = plain.distance(by_edits, a, b)
     expect distance(by_edits, a, b) == expected
-    expect distance_within(by_edits, a, b, expected) == expected
-    expect distance_within(by_edits, a, b, expected - 1) is none
+    cut_offs.expect_distance(expected, limit => distance_within(by_edits, a, b, limit))
   } else {
     expected = plain.jaro_winkler(a, b)
     expect score(measure, a, b) == expected
-    expect score_at_least(measure, a, b, expected) == expected
-    expect score_at_least(measure, a, b, expected.nextafter(2.0)) is none
+    cut_offs.expect_score(expected, limit => score_at_least(measure, a, b, limit))
   }
 }
 
 test "any test for == gets the textbook's answers" (a: Word, b: Word) {
   measure = each(Measure.all)
-  expect_plain_answers(measure, notes(a), notes(b))
-  expect_plain_answers(measure, floats(a), floats(b))
+  (a_notes, b_notes) = (notes(a.map(letter => Int(letter))), notes(b.map(letter => Int(letter))))
+  expect_plain_distance_or_score(measure, a_notes, b_notes)
+  expect_plain_distance_or_score(measure, floats(a), floats(b))
 }
 
 test "a list with a NaN in it differs from itself" {
@@ -56,8 +54,9 @@ test "but a metric's laws need one that's transitive" {
 
 test "a weighted measure takes any test for == too" (a: Word, b: Word) {
   costs = samples.with_swaps(3, 4, 6, 2)
-  expect WeightedMeasure<Note>.new(costs, []).distance(notes(a), notes(b))
-    == plain.weighted_distance<Note>(costs, [], notes(a), notes(b))
+  (a_notes, b_notes) = (notes(a.map(letter => Int(letter))), notes(b.map(letter => Int(letter))))
+  expect WeightedMeasure<Note>.new(costs, []).distance(a_notes, b_notes)
+    == plain.weighted_distance<Note>(costs, [], a_notes, b_notes)
 
   // NaN equals no item, so its pair is never used.
   pairs = [(-0.0, 1.0, each(5, 0)), (0.0 / 0.0, 1.0, 1), (0.0, 0.0 / 0.0, 1)]
@@ -95,7 +94,7 @@ fn for_notes(pairs: [NearPair<Int>]) -> WeightedMeasure<Note> {
 }
 
 fn between_notes(pairs: [NearPair<Int>], from: Int, to: Int) -> Int {
-  for_notes(pairs).distance(pitched([from]), pitched([to]))
+  for_notes(pairs).distance(notes([from]), notes([to]))
 }
 
 test "two pairs of notes that have the same kept sides need the same cost" {
@@ -166,14 +165,13 @@ test "the items' own == decides which sequences at distance 0 score 1" {
 }
 
 test "Jaro-Winkler scores unequal notes just under 1, where the textbook gives 1" {
-  (one, other) = (pitched([62, 61, 70, 80]), pitched([60, 62, 70, 80]))
+  (one, other) = (notes([62, 61, 70, 80]), notes([60, 62, 70, 80]))
   (a, b) = each((one, other), (other, one))
   expect score(:jaro_winkler, a, b) == 0.9999999999999999
-  expect score_at_least(:jaro_winkler, a, b, 0.9999999999999999) == 0.9999999999999999
-  expect score_at_least(:jaro_winkler, a, b, 1.0) is none
+  cut_offs.expect_score(0.9999999999999999, limit => score_at_least(:jaro_winkler, a, b, limit))
 }
 
-expect score(:jaro_winkler, pitched([62, 61, 70, 80]), pitched([61, 62, 71, 79])) == 1.0
+expect score(:jaro_winkler, notes([62, 61, 70, 80]), notes([61, 62, 71, 79])) == 1.0
 
 // Each bit of `relation` says whether one letter equals another, so this `==` can be any at all.
 type Related { letter: Letter, relation: u16 }

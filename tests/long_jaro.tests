@@ -2,12 +2,12 @@
 
 import random
 import similarity { score, score_at_least }
+import ./cut_offs
 import ./plain
 
-fn expect_score<T: Equal>(a: [T], b: [T], expected: F64) {
+fn expect_jaro_winkler<T: Equal>(a: [T], b: [T], expected: F64) {
   expect score(:jaro_winkler, a, b) == expected
-  expect score_at_least(:jaro_winkler, a, b, expected) == expected
-  expect score_at_least(:jaro_winkler, a, b, expected.nextafter(2.0)) is none
+  cut_offs.expect_score(expected, limit => score_at_least(:jaro_winkler, a, b, limit))
 }
 
 test "an item is matched from as far away as the window allows, and no further" {
@@ -31,12 +31,12 @@ test "pairs of hundreds of items get the textbook's score" (seed: u32, size: Med
   // b has the start of a, then some new items, and then a part of a from somewhere else.
   added = List.filled_by(rng.below(size / 2), _ => rng.below(letters))
   b = a[..rng.below(6)] + added + a[rng.below(size)..]
-  expect_score(a, b, plain.jaro_winkler(a, b))
-  expect_score(b, a, plain.jaro_winkler(a, b))
+  expect_jaro_winkler(a, b, plain.jaro_winkler(a, b))
+  expect_jaro_winkler(b, a, plain.jaro_winkler(a, b))
 }
 
 // Returns the numbers below `size`, with the last ones swapped in pairs.
-fn with_swaps(size: Int, swaps: Int) -> List<Int> {
+fn numbers_swapped_at_end(size: Int, swaps: Int) -> List<Int> {
   var items = List.filled_by(size, at => at)
   for pair in 0..swaps { items.swap(size - 2 * pair - 2, size - 2 * pair - 1) }
   items
@@ -45,8 +45,8 @@ fn with_swaps(size: Int, swaps: Int) -> List<Int> {
 test "a long pair earns the bonus only if Jaro's score is over 0.7" {
   // Each of these scores exactly 0.7. Rounded products once gave the first 0.82.
   (size, longer, swaps) = each((85_561, 855_610, 0), (100_010, 500_050, 10_001))
-  (a, b) = (with_swaps(size, swaps), with_swaps(longer + 1, 0))
-  expect_score(a, b[..longer], 0.7)
+  (a, b) = (numbers_swapped_at_end(size, swaps), numbers_swapped_at_end(longer + 1, 0))
+  expect_jaro_winkler(a, b[..longer], 0.7)
   expect 0.6999 < score(:jaro_winkler, a, b) < 0.7
   expect 0.82 < score(:jaro_winkler, a, b[..longer - 1]) < 0.8201
 }
@@ -54,8 +54,8 @@ test "a long pair earns the bonus only if Jaro's score is over 0.7" {
 test "a long pair gets the float nearest to its exact score" {
   size = each(48_451, 100_003, 123_457)
   (longer, swaps) = each((size, 1), (size + 1, 0), (size + 999, size / 3), (3 * size + 1, size / 3))
-  (a, b) = (with_swaps(size, swaps), with_swaps(longer, 0))
+  (a, b) = (numbers_swapped_at_end(size, swaps), numbers_swapped_at_end(longer, 0))
   expected = plain.jaro_winkler_of(size, longer, size, swaps, 4)
-  expect_score(a, b, expected)
-  expect_score(b, a, expected)
+  expect_jaro_winkler(a, b, expected)
+  expect_jaro_winkler(b, a, expected)
 }

@@ -1,4 +1,5 @@
 import similarity { Measure, score, score_at_least }
+import ./cut_offs
 import ./plain
 import ./samples { Likeness, Word, all_words }
 
@@ -51,14 +52,8 @@ fn expect_sound_score<T: Equal>(measure: Measure, a: [T], b: [T]) {
   expect found == score(measure, b, a)
   expect 0.0 <= found <= 1.0
   expect (found == 1.0) == (a == b)
-
-  // The floats next to the score are the cut-offs that rounding would get wrong.
-  expect score_at_least(measure, a, b, found) == found
-  expect score_at_least(measure, a, b, F64.from_bits(found.bits() + 1)) is none
-  for min_score in [0.25, 0.5, 0.7, 0.8, 0.9, 1.0] {
-    cut = score_at_least(measure, a, b, min_score)
-    if found >= min_score { expect cut == found } else { expect cut is none }
-  }
+  round_limits = [0.25, 0.5, 0.7, 0.8, 0.9, 1.0]
+  cut_offs.expect_score(found, limit => score_at_least(measure, a, b, limit), round_limits)
 }
 
 test "all short pairs get the textbook's score, with or without a cut-off" {

@@ -1,6 +1,7 @@
 import random
 import similarity { Measure, NearPair, WeightedTextMeasure, characters, text_distance, text_score }
 import unicode
+import ./cut_offs
 import ./plain
 import ./samples { DrawnCosts, edit_measures }
 
@@ -67,14 +68,12 @@ fn expect_measured_by_characters(measure: Measure, a: Str, b: Str) {
   score = similarity.score(measure, in_a, in_b)
   expect text_score(measure, a, b) == score
   expect (score == 1.0) == (a == b)
-  expect similarity.text_score_at_least(measure, a, b, score) == score
-  expect similarity.text_score_at_least(measure, a, b, score + 1e-9) is none
+  cut_offs.expect_score(score, limit => similarity.text_score_at_least(measure, a, b, limit))
   if measure is :jaro_winkler { return }
 
   distance = similarity.distance(measure, in_a, in_b)
   expect text_distance(measure, a, b) == distance
-  expect similarity.text_distance_within(measure, a, b, distance) == distance
-  expect similarity.text_distance_within(measure, a, b, distance - 1) is none
+  cut_offs.expect_distance(distance, limit => similarity.text_distance_within(measure, a, b, limit))
 }
 
 test "texts are measured as their characters are" (a: List<Piece>, b: List<Piece>) {
@@ -124,11 +123,9 @@ test "a weighted measure gives the plain table's answers" (
   (a_items, b_items) = (characters(a).map(item => "{item}"), characters(b).map(item => "{item}"))
   distance = plain.weighted_distance(drawn.costs(), pairs, a_items, b_items)
   expect measure.distance(a, b) == distance
-  expect measure.distance_within(a, b, distance) == distance
-  expect measure.distance_within(a, b, distance - 1) is none
+  cut_offs.expect_distance(distance, limit => measure.distance_within(a, b, limit))
 
   score = plain.weighted_score(drawn.costs(), a_items, b_items, distance)
   expect measure.score(a, b) == score
-  expect measure.score_at_least(a, b, score) == score
-  expect measure.score_at_least(a, b, score.nextafter(2.0)) is none
+  cut_offs.expect_score(score, limit => measure.score_at_least(a, b, limit))
 }

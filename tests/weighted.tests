@@ -1,6 +1,7 @@
 // Weighted measures on lists.
 
 import similarity { Costs, NearPair, WeightedMeasure }
+import ./cut_offs
 import ./plain
 import ./samples {
   DrawnCosts, Likeness, Word, all_words, levenshtein, varied_costs, with_swaps, without_pairs,
@@ -83,21 +84,17 @@ test "a score's cut-off may be any float" {
   expect measure.score_at_least(word, word, each(1.01, F64.infinity(), 0.0 / 0.0)) is none
 }
 
-fn expect_plain_answers<T: Equal + Copy>(costs: Costs, pairs: [NearPair<T>], a: [T], b: [T]) {
+fn expect_plain_weighted<T: Equal + Copy>(costs: Costs, pairs: [NearPair<T>], a: [T], b: [T]) {
   measure = WeightedMeasure.new(costs, pairs)
   distance = plain.weighted_distance(costs, pairs, a, b)
   expect measure.distance(a, b) == distance
-  for limit in [0, distance / 2, distance - 1, distance, distance + 1, 2 * distance] {
-    found = measure.distance_within(a, b, limit)
-    if distance <= limit { expect found == distance } else { expect found is none }
-  }
+  other_limits = [0, distance / 2, distance + 1, 2 * distance]
+  cut_offs.expect_distance(distance, limit => measure.distance_within(a, b, limit), other_limits)
 
   score = plain.weighted_score(costs, a, b, distance)
   expect measure.score(a, b) == score
   expect 0.0 <= score <= 1.0 and (score == 1.0) == (a == b)
-  expect measure.score_at_least(a, b, score / 2.0) == score
-  expect measure.score_at_least(a, b, score) == score
-  expect measure.score_at_least(a, b, score.nextafter(2.0)) is none
+  cut_offs.expect_score(score, limit => measure.score_at_least(a, b, limit), [score / 2.0])
 }
 
 test "all short pairs get the plain table's answers" {
@@ -105,26 +102,26 @@ test "all short pairs get the plain table's answers" {
   words = all_words("abc", 4)
   for a in words {
     for b in words {
-      expect_plain_answers<u8>(costs, [('a', 'b', pair_cost)], a, b)
+      expect_plain_weighted<u8>(costs, [('a', 'b', pair_cost)], a, b)
     }
   }
 }
 
 test "so do longer pairs, at any costs" (drawn: DrawnCosts, a: Word, b: Word) {
-  expect_plain_answers<u8>(drawn.costs(), each(drawn.pairs(), drawn.partly_free_pairs()), a, b)
+  expect_plain_weighted<u8>(drawn.costs(), each(drawn.pairs(), drawn.partly_free_pairs()), a, b)
 }
 
 test "so do pairs of thousands of items" {
   set_time_limit(120s)
   (a, b) = samples.long_pair(each(Likeness.all))
   costs = each(levenshtein(1, 4, 9), with_swaps(10, 10, 10, 1), with_swaps(1000, 30, 400, 250))
-  expect_plain_answers<u8>(costs, [(0, 1, 1), (2, 1, 3)], a, b)
+  expect_plain_weighted<u8>(costs, [(0, 1, 1), (2, 1, 3)], a, b)
 }
 
 test "and so do those, with a free pair" {
   set_time_limit(120s)
   (a, b) = samples.long_pair(each(Likeness.all))
-  expect_plain_answers<u8>(with_swaps(10, 8, 10, 7), [(0, 1, 0), (2, 1, 3)], a, b)
+  expect_plain_weighted<u8>(with_swaps(10, 8, 10, 7), [(0, 1, 0), (2, 1, 3)], a, b)
 }
 
 test "neither the pairs' order nor repeating them matters" (drawn: DrawnCosts, a: Word, b: Word) {

@@ -1,6 +1,7 @@
 // Weighted measures on texts.
 
 import similarity { WeightedTextMeasure }
+import ./cut_offs
 import ./samples { levenshtein, with_swaps }
 
 fn keyboard() -> WeightedTextMeasure {
@@ -21,10 +22,8 @@ test "swapped items aren't replaced" {
 }
 
 test "a cut-off includes its own value" {
-  expect keyboard().distance_within("cst", "cat", 6) == 6
-  expect keyboard().distance_within("cst", "cat", 5) is none
-  expect keyboard().score_at_least("cst", "cat", 0.8) == 0.8
-  expect keyboard().score_at_least("cst", "cat", 0.81) is none
+  cut_offs.expect_distance(6, limit => keyboard().distance_within("cst", "cat", limit))
+  cut_offs.expect_score(0.8, limit => keyboard().score_at_least("cst", "cat", limit), [0.81])
 }
 
 test "pairs chain, and aren't normalized" {
@@ -49,8 +48,6 @@ test "a cut-off keeps a pair of different lengths that's only just in range" {
   (a, b) = each((short, long), (long, short))
   expect measure.distance(a, b) == 10_020
   expect measure.score(a, b) == 0.499
-  expect measure.distance_within(a, b, 10_020) == 10_020
-  expect measure.distance_within(a, b, 10_019) is none
-  expect measure.score_at_least(a, b, 0.499) == 0.499
-  expect measure.score_at_least(a, b, 0.5) is none
+  cut_offs.expect_distance(10_020, limit => measure.distance_within(a, b, limit))
+  cut_offs.expect_score(0.499, limit => measure.score_at_least(a, b, limit), [0.5])
 }
