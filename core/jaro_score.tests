@@ -18,7 +18,10 @@ test "a score is the float nearest to the exact fraction" (seed: u32, a_bits: Bi
   expect_exact(matches, rng.between(0, matches / 2), a_size, b_size, rng.between(0, 4))
 }
 
-test "so is one at the threshold, or one count to either side" (seed: u32, bits: Bits) {
+test "a score at the threshold of 0.7, or one count from it, is the nearest float" (
+  seed: u32,
+  bits: Bits,
+) {
   var rng = random.new(seed)
   unit = rng.between(2, max(2, (1 << bits) / 200))
 

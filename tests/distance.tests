@@ -41,7 +41,7 @@ fn expect_plain_distance<T: Equal>(measure: EditMeasure, a: [T], b: [T]) {
   cut_offs.expect_distance(expected, limit => distance_within(measure, a, b, limit), every_limit)
 }
 
-test "all short pairs get the textbook's answer, at every cut-off" {
+test "all short pairs get the textbook's distance, at every cut-off" {
   measure = each(edit_measures)
   words = all_words("abc", 4)
   for a in words {
@@ -49,11 +49,15 @@ test "all short pairs get the textbook's answer, at every cut-off" {
   }
 }
 
-test "so do longer pairs" (measure: EditMeasure, a: Word, b: Word) {
+test "generated pairs get the textbook's distance, at every cut-off" (
+  measure: EditMeasure,
+  a: Word,
+  b: Word,
+) {
   expect_plain_distance(measure, a, b)
 }
 
-test "so do pairs of thousands of items, at the cut-offs around their distance" {
+test "pairs of thousands of items get the textbook's distance, at the cut-offs around it" {
   set_time_limit(120s)
   measure = each(edit_measures)
   (a, b) = samples.long_pair(each(Likeness.all))

@@ -23,7 +23,7 @@ test "free capitals add nothing to a distance" {
 
 fn spelled(word: Word) -> Text { word.map(letter => ["a", "A", "b", "B"][letter]).join("") }
 
-test "without swaps, that's the same as comparing in small letters" (one: Word, other: Word) {
+test "without swaps, free capitals act like comparing small letters" (one: Word, other: Word) {
   costs = each(varied_costs.filter(given => given.base is :levenshtein))
   (a, b) = (spelled(one), spelled(other))
   expect with_free_capitals(costs).distance(a, b)

@@ -46,13 +46,13 @@ test "a list with a NaN in it differs from itself" {
   expect score(:jaro_winkler, items, items) == 0.8
 }
 
-test "but a metric's laws need one that's transitive" {
+test "an == that isn't transitive breaks the triangle inequality" {
   (low, middle, high) = (notes([0]), notes([1]), notes([2]))
   expect distance(:levenshtein, low, middle) + distance(:levenshtein, middle, high) == 0
   expect distance(:levenshtein, low, high) == 1
 }
 
-test "a weighted measure takes any test for == too" (a: Word, b: Word) {
+test "any test for == gets the plain weighted distance" (a: Word, b: Word) {
   costs = samples.with_swaps(3, 4, 6, 2)
   (a_notes, b_notes) = (notes(a.map(letter => Int(letter))), notes(b.map(letter => Int(letter))))
   expect WeightedMeasure<Note>.new(costs, []).distance(a_notes, b_notes)
@@ -72,7 +72,7 @@ test "two items that differ aren't free to replace, even if they equal the same 
   expect measure.distance(notes([0]), notes([2])) == 5
 }
 
-test "two such items count as the same one, so they can't be a pair" {
+test "two items that equal the same kept side can't be a pair" {
   pairs = [(Note { pitch: 1 }, Note { pitch: 9 }, 2), (Note { pitch: 0 }, Note { pitch: 2 }, 1)]
   expect WeightedMeasure.new(samples.levenshtein(5, 5, 5), pairs) fails :paired_with_itself(1)
 }
@@ -115,7 +115,7 @@ test "a side that equals an earlier one isn't kept, so an item that equals only 
   expect between_notes([(0, 20, 9), (1, 40, 2), (3, 40, 7)], 2, 40) == 7
 }
 
-test "so a distance between notes needn't be the cheapest way" {
+test "a weighted distance between notes needn't be the cheapest way" {
   expect between_notes([(1, 40, 0)], each(0, 2), 40) == 0
   expect between_notes([(1, 40, 0)], 0, 2) == 10
 }

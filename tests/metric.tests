@@ -29,19 +29,23 @@ test "a measure obeys a metric's laws on all short words exactly if it says so" 
   expect is_metric_on(all_words("abc", 4), (a, b) => gap(measure, a, b)) == measure.is_metric
 }
 
-test "a weighted measure's label goes by its base and two of its costs" (drawn: DrawnCosts) {
+test "a weighted metric needs Levenshtein, equal costs to insert and delete, and no free pair" (
+  drawn: DrawnCosts,
+) {
   costs = similarity.Costs { ..drawn.costs(), delete: each(drawn.delete, drawn.insert) }
-  expect WeightedMeasure.new(costs, drawn.pairs()).is_metric()
-    == (costs.base is :levenshtein and costs.insert == costs.delete)
+  pairs = each(drawn.pairs(), drawn.partly_free_pairs())
+  has_free_pair = pairs.any(((_, _, cost)) => cost == 0)
+  expect WeightedMeasure.new(costs, pairs).is_metric()
+    == (costs.base is :levenshtein and costs.insert == costs.delete and not has_free_pair)
 }
 
-test "one with the label obeys the laws, whatever its costs and pairs" (drawn: DrawnCosts) {
+test "a weighted metric obeys the laws, whatever its costs and pairs" (drawn: DrawnCosts) {
   costs = samples.levenshtein(drawn.insert, drawn.insert, drawn.replace)
   measure = WeightedMeasure.new(costs, drawn.pairs())
   expect is_metric_on(all_words("\u{0}\u{1}\u{2}\u{3}", 2), (a, b) => F64(measure.distance(a, b)))
 }
 
-test "one with a free pair breaks the laws, and doesn't have the label" (drawn: DrawnCosts) {
+test "a free pair breaks a metric's laws, and takes away the label" (drawn: DrawnCosts) {
   costs = samples.levenshtein(drawn.insert, drawn.insert, drawn.replace)
   pairs = drawn.partly_free_pairs()
   measure = WeightedMeasure.new(costs, pairs)
@@ -63,7 +67,7 @@ test "the label is about distances, since 1 - score is no metric" {
   expect detour < 1.0 - score(:levenshtein, ab, ba)
 }
 
-test "swaps don't make it one either" {
+test "1 - score breaks the triangle inequality under every edit measure" {
   measure = each(edit_measures)
   (ab, abc, bc) = ("ab".bytes, "abc".bytes, "bc".bytes)
   detour = (1.0 - score(measure, ab, abc)) + (1.0 - score(measure, abc, bc))

@@ -41,7 +41,7 @@ test "a pair can't have two costs, even if one is the ordinary cost" {
   ]) fails :conflicting_costs(2)
 }
 
-test "it may be repeated at the same cost, even if a chain is cheaper" {
+test "a pair may be repeated at the same cost, even if a chain is cheaper" {
   expect with_pairs([('a', 's', 6), ('s', 'a', 6)]).distance("a", "s") == 6
   expect with_pairs([('a', 's', 6), ('a', 'w', 1), ('w', 's', 1), ('a', 's', 6)]).distance("a", "s")
     == 2
@@ -51,7 +51,7 @@ fn for_text(pairs: [NearPair<Text>]) -> WeightedTextMeasure {
   WeightedTextMeasure.new(levenshtein(10, 10, 10), pairs)
 }
 
-test "a measure for text is refused for the same reasons" {
+test "a measure for text is refused for the same faults as one for lists" {
   expect WeightedTextMeasure.new(levenshtein(-1, 10, 10), []) fails :cost_out_of_range(:insert)
   expect WeightedTextMeasure.new(levenshtein(10, 1001, 10), []) fails :cost_out_of_range(:delete)
   expect for_text([("a", "s", 11)]) fails :pair_cost_out_of_range(0)
@@ -60,7 +60,7 @@ test "a measure for text is refused for the same reasons" {
   expect for_text([("a", "s", 6), ("s", "a", 6)]).distance("a", "s") == 6
 }
 
-test "and for a side that isn't exactly one character" {
+test "a measure for text is refused for a side that isn't exactly one character" {
   side = each("ph", "", "🇳🇿🇦🇺")
   expect for_text([("a", "s", 6), (side, "f", 3)]) fails :not_one_character(1)
   expect for_text([("f", side, 3)]) fails :not_one_character(0)
@@ -121,7 +121,7 @@ test "a measure may hold 10,000 paired items, with more pairs among them" {
   expect measure.distance([0], [3]) == 9
 }
 
-test "the first pair that brings in one more is refused, by either side" {
+test "the first pair that brings in a 10,001st item is refused, by either side" {
   set_time_limit(120s)
   (one, other) = each((1, 10_000), (10_000, 1), (10_000, 10_001))
   pairs = separate_pairs(5000) + [(one, other, 3), (10_002, 10_003, 3)]
@@ -131,7 +131,7 @@ test "the first pair that brings in one more is refused, by either side" {
 expect "{Refusal.too_many_items(5000)}"
   == "the pair at index 5000 goes over the limit of 10,000 different paired items"
 
-test "text has the same limit" {
+test "a measure for text is refused for more than 10,000 paired items" {
   set_time_limit(120s)
   ideographs =
     List.filled_by(10_002, at => "{Char.of(u32(0x4e00 + at)) else panic("not a character")}")

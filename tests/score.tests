@@ -64,9 +64,11 @@ test "all short pairs get the textbook's score, with or without a cut-off" {
   }
 }
 
-test "so do longer pairs" (a: Word, b: Word) { expect_sound_score(each(Measure.all), a, b) }
+test "generated pairs get the textbook's score, with or without a cut-off" (a: Word, b: Word) {
+  expect_sound_score(each(Measure.all), a, b)
+}
 
-test "so do pairs of thousands of items" {
+test "pairs of thousands of items get the textbook's score, with or without a cut-off" {
   set_time_limit(120s)
   (a, b) = samples.long_pair(each(Likeness.all))
   expect_sound_score(each(Measure.all), a, b)

@@ -27,7 +27,7 @@ test "case and the spelling of an accent matter, unless the caller removes them"
   expect loose_distance(a, b) == 0
 }
 
-test "that works for letters with more than one lower case" {
+test "name_key folds letters that have more than one lower case" {
   expect loose_distance("ΚΟΣ ΜΟΣ", "ΚΟΣΜΟΣ") == 1
   expect loose_distance("οδος", "ΟΔΟΣ") == 0
   expect loose_distance("Straße", "STRASSE") == 0
@@ -76,11 +76,14 @@ fn expect_measured_by_characters(measure: Measure, a: Str, b: Str) {
   cut_offs.expect_distance(distance, limit => similarity.text_distance_within(measure, a, b, limit))
 }
 
-test "texts are measured as their characters are" (a: List<Piece>, b: List<Piece>) {
+test "texts whose pieces join are measured as their characters are" (
+  a: List<Piece>,
+  b: List<Piece>,
+) {
   expect_measured_by_characters(each(Measure.all), text_of(a), text_of(b))
 }
 
-test "so is any other text" (a: Text, b: Text) {
+test "any generated text is measured as its characters are" (a: Text, b: Text) {
   expect_measured_by_characters(each(Measure.all), a, b)
 }
 

@@ -77,7 +77,7 @@ test "with every cost 1, a measure is its base" (a: Word, b: Word) {
   expect measure.score(a, b) == similarity.score(base, a, b)
 }
 
-test "a score's cut-off may be any float" {
+test "a weighted score's cut-off may be any float" {
   measure = without_pairs(each(varied_costs))
   word = each("", "same").bytes
   expect measure.score_at_least(word, word, each(1.0, 0.0, -1.0, -F64.infinity())) == 1.0
@@ -97,7 +97,7 @@ fn expect_plain_weighted<T: Equal + Copy>(costs: Costs, pairs: [NearPair<T>], a:
   cut_offs.expect_score(score, limit => measure.score_at_least(a, b, limit), [score / 2.0])
 }
 
-test "all short pairs get the plain table's answers" {
+test "all short pairs get the plain weighted answers" {
   (costs, pair_cost) = (each(varied_costs), each(2, 0))
   words = all_words("abc", 4)
   for a in words {
@@ -107,18 +107,22 @@ test "all short pairs get the plain table's answers" {
   }
 }
 
-test "so do longer pairs, at any costs" (drawn: DrawnCosts, a: Word, b: Word) {
+test "generated pairs get the plain weighted answers, at any costs" (
+  drawn: DrawnCosts,
+  a: Word,
+  b: Word,
+) {
   expect_plain_weighted<u8>(drawn.costs(), each(drawn.pairs(), drawn.partly_free_pairs()), a, b)
 }
 
-test "so do pairs of thousands of items" {
+test "pairs of thousands of items get the plain weighted answers" {
   set_time_limit(120s)
   (a, b) = samples.long_pair(each(Likeness.all))
   costs = each(levenshtein(1, 4, 9), with_swaps(10, 10, 10, 1), with_swaps(1000, 30, 400, 250))
   expect_plain_weighted<u8>(costs, [(0, 1, 1), (2, 1, 3)], a, b)
 }
 
-test "and so do those, with a free pair" {
+test "pairs of thousands of items get the plain weighted answers with a free pair" {
   set_time_limit(120s)
   (a, b) = samples.long_pair(each(Likeness.all))
   expect_plain_weighted<u8>(with_swaps(10, 8, 10, 7), [(0, 1, 0), (2, 1, 3)], a, b)

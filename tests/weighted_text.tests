@@ -21,7 +21,7 @@ test "swapped items aren't replaced" {
   expect keyboard().distance("cts", "cat") == 20
 }
 
-test "a cut-off includes its own value" {
+test "a weighted cut-off includes its own value" {
   cut_offs.expect_distance(6, limit => keyboard().distance_within("cst", "cat", limit))
   cut_offs.expect_score(0.8, limit => keyboard().score_at_least("cst", "cat", limit), [0.81])
 }
