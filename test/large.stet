@@ -15,12 +15,31 @@ const memory_limit = 500_000_000
 data Failure { name: Text }
 
 const edit_measures: List<EditMeasure> = [:levenshtein, :restricted_damerau, :damerau]
+const levenshtein = Costs { base: :levenshtein, insert: 10, delete: 10, replace: 10 }
+const with_swaps = Costs { base: :restricted_damerau(swap: 7), insert: 10, delete: 10, replace: 10 }
+
+// Each of these builds its own input, so any can be run alone.
+fn main() {
+  check_edit_measures()
+  check_jaro_winkler()
+  check_texts()
+  check_keyboard()
+  check_free_capitals()
+  check_free_items()
+  check_lopsided_costs()
+  check_uneven_texts()
+  check_uneven_lists()
+  check_uneven_letters()
+  check_drawn_cut_offs()
+  check_many_pairs()
+  check_too_many_items()
+}
 
 // A check that runs over a limit is stopped there, rather than left to finish.
-fn check(name: Str, is_right: concurrent fn() -> Bool) {
+fn check(name: Str, is_right: concurrent fn() -> Bool, limit: Duration = time_limit) {
   start = Clock.monotonic()
   passed = tasks.isolated(
-    limits: tasks.Limits { cpu: :total(time_limit), memory: memory_limit },
+    limits: tasks.Limits { cpu: :total(limit), memory: memory_limit },
     () => is_right(),
   ) catch tasks.StopReport(_) {
     false
@@ -28,17 +47,29 @@ fn check(name: Str, is_right: concurrent fn() -> Bool) {
 
   elapsed = Clock.monotonic() - start
   Console.print("{name}: {elapsed}")
-  if not passed or elapsed > time_limit { fail Failure { name } }
+  if not passed or elapsed > limit { fail Failure { name } }
 }
 
-fn main() {
-  // `long` has only the numbers below 26, so each 99 in another sequence costs one edit.
+// Returns a million numbers below 26, so each 99 in another sequence costs one edit.
+fn random_letters() -> List<Int> {
   var rng = random.new(1)
-  long = List.filled_by(million, _ => rng.below(26))
-  alike = List.filled_by(million, at => if at % 1000 == 500 { 99 } else { long[at] })
-  unlike = List.filled(million, 99)
-  short = unlike[..10]
+  List.filled_by(million, _ => rng.below(26))
+}
 
+// Returns the letters with one in each thousand replaced.
+fn lightly_edited(letters: [Int]) -> List<Int> {
+  List.filled_by(letters.size, at => if at % 1000 == 500 { 99 } else { letters[at] })
+}
+
+// Returns a different character for each number below 200,000.
+fn character(number: Int) -> Text {
+  "{Char.of(u32(0x20000 + number)) else panic("out of range")}"
+}
+
+fn check_edit_measures() {
+  long = random_letters()
+  (alike, unlike) = (lightly_edited(long), List.filled(million, 99))
+  short = unlike[..10]
   for measure in edit_measures {
     check("{measure}, alike", () => distance(measure, long, alike) == 1000)
     check("{measure}, cut off", () => distance_within(measure, long, unlike, 1000) is none)
@@ -49,7 +80,12 @@ fn main() {
       distance(measure, long[..10_000], unlike[..10_000]) == 10_000
     })
   }
+}
 
+fn check_jaro_winkler() {
+  long = random_letters()
+  (alike, unlike) = (lightly_edited(long), List.filled(million, 99))
+  short = unlike[..10]
   check("jaro_winkler, equal", () => score(:jaro_winkler, long, long) == 1.0)
   check("jaro_winkler, alike", () => 0.8 < score(:jaro_winkler, long, alike) < 1.0)
   check("jaro_winkler, cut off", () => score_at_least(:jaro_winkler, long, unlike, 0.9999) is none)
@@ -58,26 +94,14 @@ fn main() {
   check("jaro_winkler, worst case", () => {
     score(:jaro_winkler, long[..10_000], unlike[..10_000]) == 0.0
   })
+}
 
+fn check_texts() {
   text = "naïve 日本 ".repeat(100_000)
   check("text", () => similarity.text_distance(:damerau, "ab{text}", "ba{text}é") == 2)
   check_text_cut_offs("ASCII", "a", "b")
   check_text_cut_offs("non-ASCII", "é", "日")
   check_text_cut_offs("mixed", "a", "日")
-
-  check_keyboard()
-  check_free_capitals()
-  check_free_items(long)
-  check_many_pairs()
-  check_too_many_items()
-  check_uneven_texts()
-  check_uneven_lists()
-  check_uneven_letters(long)
-  for _ in 0..40 { check_drawn_cut_off(edit rng) }
-  for (insert, delete, replace) in [(10, 10, 10), (1, 1000, 1000), (1000, 1, 1), (1, 1, 1000)] {
-    check_costs(Costs { base: :levenshtein, insert, delete, replace }, long, unlike)
-    check_costs(Costs { base: :restricted_damerau(swap: 1), insert, delete, replace }, long, unlike)
-  }
 }
 
 // The two texts are as long as each other and share nothing, so only stopping early is quick.
@@ -98,10 +122,8 @@ fn check_text_cut_offs(kind: Str, in_a: Str, in_b: Str) {
   }
 }
 
-const typing = Costs { base: :restricted_damerau(swap: 7), insert: 10, delete: 10, replace: 10 }
-
 fn check_keyboard() {
-  keyboard = WeightedTextMeasure.new(typing, [("a", "s", 6)])
+  keyboard = WeightedTextMeasure.new(with_swaps, [("a", "s", 6)])
   text = "abcd".repeat(250_000)
   slipped = "sbcd{"abcd".repeat(249_998)}sbcd"
   check("keyboard, alike", () => keyboard.distance(text, slipped) == 12)
@@ -115,7 +137,7 @@ fn check_free_capitals() {
     capitals.push((capital, capital.lower_ascii(), 0))
   }
 
-  measure = WeightedTextMeasure.new(Costs { ..typing, base: :levenshtein }, capitals)
+  measure = WeightedTextMeasure.new(levenshtein, capitals)
   (small, large) = ("abcd".repeat(250_000), "ABCD".repeat(250_000))
   check("free capitals, alike", () => measure.distance(small, "{large}z") == 10)
   check("free capitals, score", () => measure.score(small, large) == (1.0).nextafter(0.0))
@@ -124,8 +146,9 @@ fn check_free_capitals() {
   })
 }
 
-fn check_free_items(long: [Int]) {
-  measure = WeightedMeasure.new(typing, List.filled_by(26, item => (item, item + 26, 0)))
+fn check_free_items() {
+  long = random_letters()
+  measure = WeightedMeasure.new(with_swaps, List.filled_by(26, item => (item, item + 26, 0)))
   raised = long.map(item => item + 26)
 
   // This takes an insertion, a replacement and a deletion.
@@ -134,7 +157,15 @@ fn check_free_items(long: [Int]) {
 }
 
 // However lopsided the costs are, a few edits take only a narrow band of the table.
-fn check_costs(costs: Costs, long: [Int], unlike: [Int]) {
+fn check_lopsided_costs() {
+  for (insert, delete, replace) in [(10, 10, 10), (1, 1000, 1000), (1000, 1, 1), (1, 1, 1000)] {
+    check_costs(Costs { base: :levenshtein, insert, delete, replace })
+    check_costs(Costs { base: :restricted_damerau(swap: 1), insert, delete, replace })
+  }
+}
+
+fn check_costs(costs: Costs) {
+  (long, unlike) = (random_letters(), List.filled(million, 99))
   name = "{costs.base} at {costs.insert}, {costs.delete}, {costs.replace}"
   measure = WeightedMeasure.new(costs, [(1, 2, 1)])
   replacing = min(costs.replace, costs.insert + costs.delete)
@@ -156,7 +187,7 @@ fn check_costs(costs: Costs, long: [Int], unlike: [Int]) {
 
 // Each cut-off pays for the difference in length, and for little else.
 fn check_uneven_texts() {
-  measure = WeightedTextMeasure.new(Costs { ..typing, base: :levenshtein }, [])
+  measure = WeightedTextMeasure.new(levenshtein, [])
   (short, long) = ("a".repeat(150_000), "b".repeat(300_000))
   for (way, a, b) in [("growing", short, long), ("shrinking", long, short)] {
     check("{way} text, cut off", () => measure.distance_within(a, b, 1_500_020) is none)
@@ -184,11 +215,17 @@ fn check_uneven_lists() {
 }
 
 // Unrelated letters often match, so it takes thousands of them to be certain.
-fn check_uneven_letters(letters: [Int]) {
-  measure = WeightedMeasure<Int>.new(Costs { ..typing, base: :levenshtein }, [])
+fn check_uneven_letters() {
+  letters = random_letters()
+  measure = WeightedMeasure<Int>.new(levenshtein, [])
   (short, long) = (letters[..150_000], letters[150_000..450_000])
   check("growing letters, score cut off", () => measure.score_at_least(short, long, 0.5) is none)
   check("shrinking letters, score cut off", () => measure.score_at_least(long, short, 0.5) is none)
+}
+
+fn check_drawn_cut_offs() {
+  var rng = random.new(1)
+  for _ in 0..40 { check_drawn_cut_off(edit rng) }
 }
 
 // Draws any costs, and two long sequences that share only their first few items. The cut-off leaves
@@ -227,50 +264,45 @@ fn check_drawn_cut_off(edit rng: random.Rng) {
 // A cost of 1 is as likely as one of 1,000, so the costs are often lopsided.
 fn draw_cost(edit rng: random.Rng) -> Int { [1, 2, 7, 10, 90, 1000][rng.below(6)] }
 
-fn ideograph(number: Int) -> Text { "{Char.of(u32(0x4e00 + number)) else panic("out of range")}" }
-
 fn check_many_pairs() {
   // Each of 300 items in a ring is paired with the next 16 or 17, at the square of their gap.
   ring: List<NearPair<Text>> = List.filled_by(5000, at => {
     gap = at / 300 + 1
-    (ideograph(at % 300), ideograph((at + gap) % 300), gap * gap)
+    (character(at % 300), character((at + gap) % 300), gap * gap)
   })
 
   costs = Costs { base: :levenshtein, insert: 1000, delete: 1000, replace: 1000 }
-  start = Clock.monotonic()
-  (for_lists, for_text) = (WeightedMeasure.new(costs, ring), WeightedTextMeasure.new(costs, ring))
-  making = Clock.monotonic() - start
-  check("5,000 pairs, made twice in {making}", () => making < 1s)
+  check("5,000 pairs, made twice", limit: 1s, is_right: () => {
+    _ = WeightedMeasure.new(costs, ring) catch _ { return false }
+    _ = WeightedTextMeasure.new(costs, ring) catch _ { return false }
+    true
+  })
 
-  middle = List.filled_by(million, at => ideograph(at % 400))
-  a = [ideograph(0)] + middle + [ideograph(0)]
-  b = [ideograph(150)] + middle + [ideograph(7)]
+  (for_lists, for_text) = (WeightedMeasure.new(costs, ring), WeightedTextMeasure.new(costs, ring))
+  middle = List.filled_by(million, at => character(at % 400))
+  a = [character(0)] + middle + [character(0)]
+  b = [character(150)] + middle + [character(7)]
   (a_text, b_text) = (a.join(""), b.join(""))
   check("5,000 pairs, lists", () => for_lists.distance(a, b) == 157)
   check("5,000 pairs, text", () => for_text.distance(a_text, b_text) == 157)
 
-  twos = List.filled_by(5000, at => (ideograph(2 * at), ideograph(2 * at + 1), 3))
+  twos = List.filled_by(5000, at => (character(2 * at), character(2 * at + 1), 3))
   check("5,000 pairs among 10,000 items", () => {
     measure = WeightedTextMeasure.new(costs, twos) catch _ { return false }
-    measure.distance(ideograph(9999), ideograph(9998)) == 3
+    measure.distance(character(9999), character(9998)) == 3
   })
 }
 
 fn check_too_many_items() {
   numbers = List.filled_by(100_000, at => (2 * at, 2 * at + 1, 3))
   check("100,000 separate pairs, lists", () => {
-    _ = WeightedMeasure.new(typing, numbers) catch e { return e is :too_many_items(5000) }
+    _ = WeightedMeasure.new(with_swaps, numbers) catch e { return e is :too_many_items(5000) }
     false
   })
 
-  texts = List.filled_by(100_000, at => (wide(2 * at), wide(2 * at + 1), 3))
+  texts = List.filled_by(100_000, at => (character(2 * at), character(2 * at + 1), 3))
   check("100,000 separate pairs, text", () => {
-    _ = WeightedTextMeasure.new(typing, texts) catch e { return e is :too_many_items(5000) }
+    _ = WeightedTextMeasure.new(with_swaps, texts) catch e { return e is :too_many_items(5000) }
     false
   })
-}
-
-// There are more of these characters than of ideographs.
-fn wide(number: Int) -> Text {
-  "{Char.of(u32(0x20000 + number)) else panic("out of range")}"
 }
