@@ -66,7 +66,7 @@ spec fn start_of(left: Reach, own: Reach, above: Reach) -> Int {
   max(left.row, max(own.row + if own.can_swap { 2 } else { 1 }, above.row + 1))
 }
 
-// No step leads past a mismatch at or after that row.
+// From row `start_of(left, own, above)` on, no step leads past a mismatch within this many edits.
 proof fn mismatch_stops<T: Equal>(
   grid: Grid<T>,
   edits: Int,
