@@ -53,7 +53,6 @@ pub proof fn when_textbook_gives_one<T: Equal>(a: [T], b: [T]) {
   claim (score(a, b) == 1.0) == (all_are_matched and out_of_order(a, b) <= 1)
   claim if all_are_matched { out_of_order(a, b) == differences(a, b, a.size) }
 
-  matchings.are_possible(a, b)
   jaro_score.is_one_only_if_perfect(
     a.size,
     b.size,
