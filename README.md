@@ -167,7 +167,7 @@ A weighted cut-off reads from the start, and gives up once the edits so far, plu
 
 On lists, a weighted call first searches the paired items for each of its own, and a cut-off doesn't spare that. For a million `Text` items each, 300 paired ones add 1.5 s. With thousands of paired words, such a call takes seconds, whatever the cut-off.
 
-Making a measure from 5,000 pairs among 300 items takes about 10 ms. It searches the paired items for each side of each pair, and at worst its time grows with the cube of their number. It can take minutes if thousands of items are linked, so that chains lead from each to all the others. The measure's memory grows with the square of that number, from 180 KB for 300 to 200 MB at the limit of 10,000.
+Making a measure from 5,000 pairs among 300 items takes about 10 ms. It searches the paired items for each side of each pair, and at worst its time grows with the cube of their number. It can take minutes if thousands of items are linked, so that chains lead from each to all the others. The measure's memory grows with the square of the number of paired items, from 180 KB for 300 to 200 MB at the limit of 10,000.
 
 ## What's proved
 The proofs cover **lists of Ints, and texts**, where a text is the list that `characters` gives. Lists of any other item, even words or the syllables above, are only tested. The proofs take the claims of Stet's own libraries as given.
